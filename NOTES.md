@@ -1,0 +1,14 @@
+# Notes
+
+## Open questions
+- **What is an "effect" in a table that's larger than two by two?** The spec doesn't say. We take it to be that one row falls in some column more often than another row does, or than all the other rows together do. Each such comparison is checked for a reversal.
+- **Does a stratum with no effect stop a reversal from being flagged?** We say no, since a missed warning is the worse mistake. A reversal is flagged when at least one stratum points against the pooled effect and none points with it.
+- **With strata, what is the verdict about?** We keep it about the whole table. A two-by-two table also gets a test within the strata, beside its pooled odds ratio.
+
+## Rules that must always hold
+1. Every record is counted once, in its own cell, or is reported as skipped. The cells add up exactly to the margins and to the number of records used.
+2. I'm never given a chi-square p-value for small expected counts without being told. I get an exact test, or a warning that it exceeded the budget.
+3. A pooled effect that points against every stratum's effect is always flagged, and no effect that a stratum agrees with is flagged as such.
+4. A p-value or an odds ratio is the one that the textbook method gives, and is never NaN.
+5. The answer doesn't depend on the order of my records.
+6. An exact test stops when its budget is spent, however hard the table is.
