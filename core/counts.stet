@@ -54,3 +54,12 @@ pub fn Counts.expected(self, row: Size, column: Size) -> F64 {
   if @total == 0 { return 0.0 }
   F64(@row_totals[row]) * F64(@column_totals[column]) / F64(@total)
 }
+
+pub spec fn Counts.has_shape(self, height: Int, width: Int) -> Bool {
+  @row_totals.size == height and @column_totals.size == width
+}
+
+// A cell's count, which is 0 outside the table.
+pub spec fn Counts.count_at(self, row: Int, column: Int) -> Int {
+  if 0 <= row < @cells.size and 0 <= column < @cells[row].size { @cells[row][column] } else { 0 }
+}

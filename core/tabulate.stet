@@ -1,0 +1,141 @@
+// Counts records by their categories.
+
+import ./counts { Counts }
+
+// The categories name the positions in the tables, and each has at least one record.
+pub data Tabulation<Row: Key, Column: Key, Stratum: Key> {
+  rows: List<Row>,
+  columns: List<Column>,
+  strata: List<Stratum>,
+  whole: Counts,
+  // One table for each stratum, with the same rows and columns as the whole.
+  layers: List<Counts>,
+}
+
+// Counts each record that has all three categories.
+pub fn tabulate<Record: Any, Row: Key + Copy + Shown, Column: Key + Copy + Shown, Stratum: Key + Copy + Shown>(
+  records: [Record],
+  cell_of: pure fn(Record) -> (Row, Column, Stratum)?,
+) -> Tabulation<Row, Column, Stratum> {
+  claim result.adds_up()
+  claim result.whole.total == records.count(record => cell_of(record) is not none)
+  claim every s, stratum in result.strata {
+    every r, row in result.rows {
+      every c, column in result.columns {
+        result.layers[s].cells[r][c]
+          == records.count(record => cell_of(record) == (row, column, stratum))
+      }
+    }
+  }
+
+  lay_out(tally(records, cell_of))
+}
+
+// No category is listed twice, and the layers add up to the whole table, cell by cell.
+pub spec fn Tabulation.adds_up(self) -> Bool {
+  has_no_repeats(@rows)
+    and has_no_repeats(@columns)
+    and has_no_repeats(@strata)
+    and @whole.has_shape(@rows.size, @columns.size)
+    and @layers.size == @strata.size
+    and (every layer in @layers { layer.has_shape(@rows.size, @columns.size) })
+    and @whole.total == @layers.sum(layer => layer.total)
+    and every r in 0..@rows.size {
+      every c in 0..@columns.size {
+        @whole.count_at(r, c) == @layers.sum(layer => layer.count_at(r, c))
+      }
+    }
+}
+
+spec fn has_no_repeats<Label: Exact + Equal>(labels: [Label]) -> Bool {
+  every i in 0..labels.size {
+    every j in 0..i { labels[i] != labels[j] }
+  }
+}
+
+fn tally<Record: Any, Cell: Key + Copy>(
+  records: [Record],
+  cell_of: pure fn(Record) -> Cell?,
+) -> Map<Cell, Size> {
+  claim result.values().sum() == records.count(record => cell_of(record) is not none)
+  claim every cell: Cell {
+    (result.get(cell) else 0) == records.count(record => cell_of(record) == cell)
+  }
+
+  var counts = Map<Cell, Size>()
+  for record in records {
+    if cell_of(record) is some(cell) { counts.get_or_insert(cell, 0) += 1 }
+  }
+
+  counts
+}
+
+fn lay_out<Row: Key + Copy + Shown, Column: Key + Copy + Shown, Stratum: Key + Copy + Shown>(
+  counts: Map<(Row, Column, Stratum), Size>,
+) -> Tabulation<Row, Column, Stratum> {
+  claim result.adds_up()
+  claim result.whole.total == counts.values().sum()
+  claim every s, stratum in result.strata {
+    every r, row in result.rows {
+      every c, column in result.columns {
+        result.layers[s].cells[r][c] == (counts.get((row, column, stratum)) else 0)
+      }
+    }
+  }
+
+  rows = Axis.of(counts.map((cell, _) => cell.0))
+  columns = Axis.of(counts.map((cell, _) => cell.1))
+  strata = Axis.of(counts.map((cell, _) => cell.2))
+  var whole = Counts.new(rows.labels.size, columns.labels.size)
+  var layers = List.filled(strata.labels.size, whole)
+  for (row, column, stratum), count in counts {
+    invariant every i in 0..strata.labels.size {
+      every j in 0..rows.labels.size {
+        every k in 0..columns.labels.size {
+          cell = (rows.labels[j], columns.labels[k], strata.labels[i])
+          layers[i].count_at(j, k) == if _rest.has(cell) { 0 } else { counts.get(cell) else 0 }
+        }
+      }
+    }
+
+    r = rows.position(row)
+    c = columns.position(column)
+    whole.add(r, c, count)
+    layers[strata.position(stratum)].add(r, c, count)
+  }
+
+  Tabulation { rows: rows.labels, columns: columns.labels, strata: strata.labels, whole, layers }
+}
+
+// The distinct categories along one side of a table.
+type Axis<Label: Key> { labels: List<Label>, positions: Map<Label, Size> }
+  claim every at, label in @labels { @positions.get(label) == at }
+  claim every label, at in @positions { at < @labels.size and @labels[at] == label }
+
+fn Axis.of<Label: Key + Copy + Shown>(seen: [Label]) -> Axis<Label> {
+  var labels = List<Label>(), positions = Map<Label, Size>()
+  for label in in_printed_order(Set.of(seen).keys()) {
+    if positions.has(label) { continue }
+    positions[label] = labels.size
+    labels.push(label)
+  }
+
+  Axis { labels, positions }
+}
+
+fn Axis.position(self, label: Label) -> Size {
+  @positions.get(label) else panic("an axis has every category that was seen")
+}
+
+// Sorts categories by how they print, since a variant has no order of its own. If they were left in
+// the order that they were seen, shuffling the records could turn an odds ratio upside down.
+fn in_printed_order<Label: Key + Copy + Shown>(labels: [Label]) -> List<Label> {
+  var keyed = labels.map(label => (sort_key("{label}"), label))
+  keyed.sort_with((a, b) => a.0 < b.0)
+  keyed.map(((_, label)) => label)
+}
+
+// Numbers come first, by their value, so that 9 is before 10.
+fn sort_key(printed: Str) -> (u64, Text) {
+  ((printed.to_float() else F64.infinity()).ordered_bits(), printed)
+}

@@ -1,0 +1,29 @@
+type Color = red | green | blue
+type Visit = (Color, Bool, u8)
+
+fn count_visits(visits: [Visit?]) -> Tabulation<Color, Bool, u8> {
+  tabulate(visits, visit => visit)
+}
+
+test "records are counted in the whole table and in their stratum" {
+  counted =
+    count_visits([(:red, true, 10), none, (:blue, false, 9), (:red, true, 9), (:red, true, 9)])
+  expect counted.rows == [:blue, :red] and counted.columns == [false, true]
+  expect counted.strata == [9, 10]
+  expect counted.whole.cells == [[1, 0], [0, 3]]
+  expect counted.layers.map(layer => layer.cells) == [[[1, 0], [0, 2]], [[0, 0], [0, 1]]]
+}
+
+test "no records make an empty table" {
+  counted = count_visits([none])
+  expect counted.whole == Counts.new(0, 0) and counted.layers.is_empty()
+}
+
+test "numbers are sorted by value, and before words" {
+  labels: List<Text> = ["b", "10", "", "-1.5", "9", "a", "09"]
+  expect in_printed_order(labels) == ["-1.5", "09", "9", "10", "", "a", "b"]
+}
+
+test "the order of the records doesn't matter" (visits: List<Visit?>) {
+  expect count_visits(visits) == count_visits(visits.reversed())
+}
