@@ -55,6 +55,14 @@ pub fn Counts.expected(self, row: Size, column: Size) -> F64 {
   F64(@row_totals[row]) * F64(@column_totals[column]) / F64(@total)
 }
 
+// How many more records a cell has than expected. The subtraction is done on integers, so the sign
+// is always right, and a cell that matches its expected count gives exactly 0.
+pub fn Counts.excess(self, row: Size, column: Size) -> F64 {
+  if @total == 0 { return 0.0 }
+  scaled = i128(@cells[row][column]) * @total - i128(@row_totals[row]) * @column_totals[column]
+  F64(scaled) / F64(@total)
+}
+
 pub spec fn Counts.has_shape(self, height: Int, width: Int) -> Bool {
   @row_totals.size == height and @column_totals.size == width
 }

@@ -11,3 +11,9 @@ test "independence predicts each row's share of each column" {
   expect counts.expected(0, 0) == 1.5 and counts.expected(1, 2) == 9.1
   expect Counts.new(2, 2).expected(0, 1) == 0.0
 }
+
+test "an excess is exact even when the counts' products don't fit in an Int" {
+  huge = 1_000_000_000_000
+  expect counts_of([[huge, 3 * huge], [7 * huge, 21 * huge]]).excess(1, 1) == 0.0
+  expect counts_of([[huge, huge - 1], [huge + 1, huge]]).excess(0, 0) > 0.0
+}

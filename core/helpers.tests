@@ -8,3 +8,8 @@ pub fn counts_of(cells: [List<Size>]) -> Counts {
 
   counts
 }
+
+// Whether two numbers agree to nine digits.
+pub fn agree(found: F64, reference: F64) -> Bool {
+  found.is_near(reference, reference.abs() * 1e-9)
+}

@@ -1,0 +1,35 @@
+import ./helpers { agree, counts_of }
+
+test "the tail agrees with mpmath's incomplete gamma function" {
+  (value, degrees, tail) = each(
+    (0.0, 4, 1.0),
+    (3.841458820694124, 1, 0.05),
+    (0.001, 1, 0.97477287936996),
+    (5.0, 2, 0.0820849986238988),
+    (7.5, 3, 0.0575584519726364),
+    (30.0, 12, 0.00279242933270092),
+    (1400.0, 1, 2.10101451626422e-306),
+    (100.0, 101, 0.509424503971884),
+    (1500.0, 1000, 1.04546403859797e-22),
+    (250500.0, 250000, 0.239603499881609),
+  )
+
+  expect agree(upper_tail(value, degrees), tail)
+}
+
+test "party and gender, from Agresti's Introduction to Categorical Data Analysis" {
+  counts = counts_of([[762, 327, 468], [484, 239, 477]])
+  expect statistic(counts).to_fixed(3) == "30.070"
+  expect [0, 1, 2].map(c => residual(counts, 0, c).to_fixed(3)) == ["4.502", "0.699", "-5.316"]
+  expect most_responsible(counts) == [(1, 2), (0, 2)]
+}
+
+test "cells that are equally responsible are all named" {
+  expect most_responsible(counts_of([[9, 1], [1, 9]])).size == 4
+}
+
+test "no cell is responsible in a table that matches independence" {
+  counts = each(counts_of([[1, 2], [3, 6]]), counts_of([[3, 7]]))
+  expect statistic(counts) == 0.0 and residual(counts, 0, 1) == 0.0
+  expect most_responsible(counts).is_empty()
+}
