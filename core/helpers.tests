@@ -13,3 +13,10 @@ pub fn counts_of(cells: [List<Size>]) -> Counts {
 pub fn agree(found: F64, reference: F64) -> Bool {
   found.is_near(reference, reference.abs() * 1e-9)
 }
+
+pub type Few = Int where 0 <= it <= 3
+
+// Makes a table from the top left corner of generated counts.
+pub fn corner_of(cells: [[Few; 4]; 4], height: Size, width: Size) -> Counts {
+  counts_of(List.filled_by(height, r => List<Size>.filled_by(width, c => cells[r][c])))
+}

@@ -14,9 +14,16 @@ pub fn Draw.most(self) -> Size { min(@marked, @drawn) }
 pub fn Draw.ln_chance(self, hits: Size) -> F64 {
   require @fewest() <= hits <= @most()
 
-  ln_choose(@marked, hits)
-    + ln_choose(@unmarked, @drawn - hits)
-    - ln_choose(@marked + @unmarked, @drawn)
+  // The chance is the same if the marked and the drawn items trade places. Choosing by the more
+  // lopsided split keeps the logarithms small, so that their difference keeps its digits.
+  size = @marked + @unmarked
+  (group, chosen) = if min(@drawn, size - @drawn) <= min(@marked, @unmarked) {
+    (@marked, @drawn)
+  } else {
+    (@drawn, @marked)
+  }
+
+  ln_choose(group, hits) + ln_choose(size - group, chosen - hits) - ln_choose(size, chosen)
 }
 
 const ln_factorials: List<F64> = List.filled_by(1024, n => F64(n + 1).ln_gamma())

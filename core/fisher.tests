@@ -1,0 +1,79 @@
+import ./helpers { Few, agree, corner_of, counts_of }
+
+const plenty = 10_000_000
+
+test "Fisher's tea taster" {
+  expect agree(p_value(counts_of([[3, 1], [1, 3]]), plenty), 34.0 / 70.0)
+}
+
+test "job satisfaction and income, from R's manual" {
+  job = counts_of([[1, 3, 10, 6], [2, 3, 10, 7], [1, 6, 14, 12], [0, 1, 9, 11]])
+  expect p_value(job, plenty).to_fixed(4) == "0.7827"
+}
+
+test "a tie is found among a trillion records" {
+  half = 500_000_000_000
+  expect agree(p_value(counts_of([[half - 4, 4], [half, 0]]), plenty), 0.125)
+  expect agree(p_value(counts_of([[half - 3, 3], [half - 1, 1]]), plenty), 0.625)
+}
+
+test "a tiny p-value keeps its digits" {
+  // This is 2 divided by the number of ways to choose 100 from 200.
+  expect agree(p_value(counts_of([[100, 0], [0, 100]]), plenty), 2.0 / 9.054851465610328e58)
+}
+
+test "the test gives up when its budget is spent" {
+  tea = counts_of([[3, 1], [1, 3]])
+  expect p_value(tea, 5) succeeds
+  expect p_value(tea, 4) fails OverBudget {}
+  huge = List<Size>.filled(30, 1_000_000_000)
+  expect p_value(counts_of(List.filled(30, huge)), plenty) fails OverBudget {}
+}
+
+test "it agrees with listing every table" (cells: [[Few; 4]; 4]) {
+  (height, width) = each((2, 2), (2, 4), (3, 2), (3, 3), (4, 3))
+  counts = corner_of(cells, height, width)
+  expect agree(p_value(counts, plenty), p_by_listing(counts))
+}
+
+// A table's chance is inversely proportional to the product of its cells' factorials, so this
+// finds ties exactly, by comparing those products.
+fn p_by_listing(counts: Counts) -> F64 {
+  var observed = 1
+  for row in counts.cells {
+    for count in row { observed *= factorial(count) }
+  }
+
+  var rows = copy counts.row_totals, columns = copy counts.column_totals, products = List<i128>()
+  list_tables(edit rows, edit columns, 0, 1, edit products)
+  var extreme = 0.0, all = 0.0
+  for product in products {
+    all += 1.0 / F64(product)
+    if product >= observed { extreme += 1.0 / F64(product) }
+  }
+
+  extreme / all
+}
+
+fn list_tables(
+  edit rows: [Size],
+  edit columns: [Size],
+  at: Int,
+  product: i128,
+  edit products: List<i128>,
+) {
+  if at == rows.size * columns.size { return products.push(product) }
+  (r, c) = (at / columns.size, at % columns.size)
+  for count in 0..=min(rows[r], columns[c]) {
+    if c == columns.size - 1 and count != rows[r] { continue }
+    rows[r] -= count
+    columns[c] -= count
+    list_tables(edit rows, edit columns, at + 1, product * factorial(count), edit products)
+    rows[r] += count
+    columns[c] += count
+  }
+}
+
+fn factorial(n: Int) -> Int {
+  if n == 0 { 1 } else { n * factorial(n - 1) }
+}
