@@ -1,0 +1,81 @@
+// Chooses a test that suits a table, and runs it.
+
+import ./budget { OverBudget }
+import ./chi_square
+import ./counts { Counts }
+import ./fisher
+
+pub type Significance = F64 where 0.0 < it < 1.0
+
+pub data Options {
+  // A p-value at or below this shows an association. Intervals have a confidence of 1 minus this.
+  significance: Significance = 0.05,
+  // An expected count below this is small, and calls for an exact test.
+  min_expected: Size = 5,
+  // The steps that each exact test may take. The default is up to a second or two of work.
+  exact_budget: Size = 20_000_000,
+}
+
+// Where a p-value came from. `rough_chi_square` means that expected counts were small but the exact
+// test exceeded its budget, so the p-value may be well off in either direction.
+pub type Method = chi_square | exact | rough_chi_square
+
+// The statistic is the chi-square one, whichever method gave the p-value.
+pub data Test { method: Method, p_value: F64, statistic: F64, degrees_of_freedom: Size }
+
+// `no_evidence` doesn't show that the categories are independent, since there may be too few
+// records to tell. `untestable` means that there weren't two rows and two columns to compare.
+pub type Verdict = associated | no_evidence | untestable
+
+pub fn verdict(test: Test?, options: Options) -> Verdict {
+  p_value = test?.p_value else return :untestable
+  if p_value <= options.significance { :associated } else { :no_evidence }
+}
+
+// Tests a table in which every row and column has a record.
+pub fn test_table(counts: Counts, options: Options) -> Test? {
+  claim (result is none) == (counts.height() < 2 or counts.width() < 2)
+  claim if result is some(test) {
+    (test.method == :chi_square) == expects_at_least(counts, options.min_expected)
+  }
+
+  claim if result is some(test) and test.method == :exact {
+    fisher.p_value(counts, options.exact_budget) returned test.p_value
+  }
+
+  claim if result is some(test) and test.method == :rough_chi_square {
+    fisher.p_value(counts, options.exact_budget) failed
+  }
+
+  if counts.height() < 2 or counts.width() < 2 { return none }
+  degrees_of_freedom = (counts.height() - 1) * (counts.width() - 1)
+  approximate = chi_square_test(chi_square.statistic(counts), degrees_of_freedom)
+  if not has_small_expected_count(counts, options.min_expected) { return approximate }
+  p_value = fisher.p_value(counts, options.exact_budget) catch OverBudget(_) {
+    return Test { ..approximate, method: :rough_chi_square }
+  }
+
+  Test { ..approximate, method: :exact, p_value }
+}
+
+pub fn chi_square_test(statistic: F64, degrees_of_freedom: Size) -> Test {
+  p_value = chi_square.upper_tail(statistic, degrees_of_freedom)
+  Test { method: :chi_square, p_value, statistic, degrees_of_freedom }
+}
+
+// This compares integers, so that rounding can't tip an expected count of exactly 5.
+fn has_small_expected_count(counts: Counts, min_expected: Size) -> Bool {
+  counts.row_totals.any(row => {
+    counts.column_totals.any(column => i128(row) * column < i128(min_expected) * counts.total)
+  })
+}
+
+// Every cell's expected count, which is its row's total times its column's total over the table's
+// total, is at least `minimum`.
+pub spec fn expects_at_least(counts: Counts, minimum: Int) -> Bool {
+  every r in 0..counts.row_totals.size {
+    every c in 0..counts.column_totals.size {
+      counts.row_totals[r] * counts.column_totals[c] >= minimum * counts.total
+    }
+  }
+}
