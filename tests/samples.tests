@@ -1,0 +1,19 @@
+import crosstab { Options, Report }
+
+pub data Answer { group: Int, choice: Int, site: Int }
+
+// Makes one record for each count, where sites[site][group][choice] is a count.
+pub fn answers_of(sites: [List<List<Int>>]) -> List<Answer> {
+  var answers = List<Answer>()
+  for site, groups in sites {
+    for group, choices in groups {
+      for choice, count in choices { answers.grow_by(count, Answer { group, choice, site }) }
+    }
+  }
+
+  answers
+}
+
+pub fn whole(groups: List<List<Int>>, options: Options = Options {}) -> Report<Int, Int> {
+  crosstab.analyze(answers_of([groups]), answer => answer.group, answer => answer.choice, options)
+}
