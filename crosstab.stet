@@ -8,10 +8,13 @@ pub module
 import ./core/association
 import ./core/chi_square
 import ./core/counts
+import ./core/odds
 import ./core/tabulate { Tabulation, tabulate }
 
 pub type Counts = counts.Counts
+pub type Interval = odds.Interval
 pub type Method = association.Method
+pub type OddsRatio = odds.OddsRatio
 pub type Options = association.Options
 pub type Significance = association.Significance
 pub type Test = association.Test
@@ -29,6 +32,8 @@ pub data Report<Row: Key, Column: Key> {
   test: Test?,
   // The fewest cells that make up half of the chi-square statistic, with any ties, largest first.
   most_responsible: List<Cell<Row, Column>>,
+  // This is none unless the table is two by two.
+  odds_ratio: OddsRatio?,
   // Reasons not to take the verdict at face value.
   warnings: List<Warning>,
 }
@@ -70,6 +75,7 @@ fn report_on<Row: Key + Copy, Column: Key + Copy, Stratum: Key>(
   test = association.test_table(whole, options)
   most_responsible =
     chi_square.most_responsible(whole).map(((r, c)) => cell_at(rows, columns, whole, r, c))
+  odds_ratio = odds_ratio_of(whole, odds.normal_spread(options.significance))
   var warnings = List<Warning>()
   if test?.method == :rough_chi_square { warnings.push(:over_budget) }
 
@@ -81,8 +87,13 @@ fn report_on<Row: Key + Copy, Column: Key + Copy, Stratum: Key>(
     verdict: association.verdict(test, options),
     test,
     most_responsible,
+    odds_ratio,
     warnings,
   }
+}
+
+fn odds_ratio_of(layer: Counts, spread: F64) -> OddsRatio? {
+  if layer.is_two_by_two() { odds.odds_ratio([layer], spread) } else { none }
 }
 
 // Looks up any cell. This is none if no record that was used has that row, or none has that column.

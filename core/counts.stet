@@ -31,6 +31,7 @@ pub fn Counts.new(height: Size, width: Size) -> Counts {
 
 pub fn Counts.height(self) -> Size { @row_totals.size }
 pub fn Counts.width(self) -> Size { @column_totals.size }
+pub fn Counts.is_two_by_two(self) -> Bool { @height() == 2 and @width() == 2 }
 
 // Counts `count` more records in one cell.
 pub fn Counts.add(edit self, row: Size, column: Size, count: Size) {

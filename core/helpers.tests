@@ -20,3 +20,15 @@ pub type Few = Int where 0 <= it <= 3
 pub fn corner_of(cells: [[Few; 4]; 4], height: Size, width: Size) -> Counts {
   counts_of(List.filled_by(height, r => List<Size>.filled_by(width, c => cells[r][c])))
 }
+
+// Men and then women who were admitted and rejected, in six departments at Berkeley in 1973.
+pub fn berkeley() -> List<Counts> {
+  [
+    counts_of([[512, 313], [89, 19]]),
+    counts_of([[353, 207], [17, 8]]),
+    counts_of([[120, 205], [202, 391]]),
+    counts_of([[138, 279], [131, 244]]),
+    counts_of([[53, 138], [94, 299]]),
+    counts_of([[22, 351], [24, 317]]),
+  ]
+}

@@ -50,3 +50,10 @@ test "there's nothing to test without two rows and two columns" {
   expect report.verdict == :untestable and report.test is none
   expect report.most_responsible.is_empty() and report.warnings.is_empty()
 }
+
+test "only a two-by-two table has an odds ratio, whose interval follows the significance" {
+  expect whole([[10, 20, 1], [5, 40, 1]]).odds_ratio is none
+  expect whole([[10, 20], [5, 40]]).odds_ratio?.interval?.low.to_fixed(3) == "1.205"
+  strict = whole([[10, 20], [5, 40]], Options { significance: 0.01 })
+  expect strict.odds_ratio?.interval?.low.to_fixed(3) == "0.826"
+}
