@@ -1,0 +1,218 @@
+// Finds Simpson's paradox: effects in the whole table that its strata point against. Directions are
+// worked out in integers, so rounding can't hide a reversal or make one up.
+
+import ./counts { Counts }
+
+// Asks whether `row` falls in `column` more often than `other_row` does. If that's none, it's
+// compared with all the other rows together.
+pub data Comparison { row: Size, other_row: Size?, column: Size }
+
+// Returns each comparison that the layers reverse, leaving out those that only restate another.
+pub fn reversals(whole: Counts, layers: [Counts]) -> List<Comparison> {
+  require layers.all(layer => layer.height() == whole.height() and layer.width() == whole.width())
+  claim every found in result { is_listed(found, whole) and is_paradox(found, whole, layers) }
+  claim every comparison: Comparison {
+    if is_listed(comparison, whole) and is_paradox(comparison, whole, layers) {
+      result.has(comparison)
+    }
+  }
+
+  var found = List<Comparison>()
+  for column in 0..if whole.width() == 2 { 1 } else { whole.width() } {
+    invariant every done: Comparison {
+      if is_listed(done, whole) and done.column < column and is_paradox(done, whole, layers) {
+        found.has(done)
+      }
+    }
+
+    for row in 0..whole.height() {
+      invariant every done: Comparison {
+        is_done = done.column < column or (done.column == column and done.row < row)
+        if is_listed(done, whole) and is_done and is_paradox(done, whole, layers) {
+          found.has(done)
+        }
+      }
+
+      found.append(reversals_of(row, column, whole, layers))
+    }
+  }
+
+  found
+}
+
+fn reversals_of(row: Size, column: Size, whole: Counts, layers: [Counts]) -> List<Comparison> {
+  claim every found in result {
+    found.row == row
+      and found.column == column
+      and has_listed_rows(found, whole)
+      and is_paradox(found, whole, layers)
+  }
+
+  claim every wanted: Comparison {
+    if wanted.row == row
+        and wanted.column == column
+        and has_listed_rows(wanted, whole)
+        and is_paradox(wanted, whole, layers) {
+      result.has(wanted)
+    }
+  }
+
+  var found = List<Comparison>()
+  for other_row in row + 1..whole.height() {
+    invariant every done: Size {
+      earlier = Comparison { row, other_row: done, column }
+      if row < done < other_row and is_paradox(earlier, whole, layers) { found.has(earlier) }
+    }
+
+    with_one = Comparison { row, other_row, column }
+    if is_reversed(with_one, whole, layers) { found.push(with_one) }
+  }
+
+  with_rest = Comparison { row, other_row: none, column }
+  if whole.height() > 2 and is_reversed(with_rest, whole, layers) { found.push(with_rest) }
+  found
+}
+
+fn is_reversed(comparison: Comparison, whole: Counts, layers: [Counts]) -> Bool {
+  claim result == is_paradox(comparison, whole, layers)
+
+  overall = direction(comparison, whole)
+  overall != 0
+    and not layers.any(layer => direction(comparison, layer) == overall)
+    and layers.any(layer => direction(comparison, layer) == -overall)
+}
+
+// Returns 1 if the row falls in the column more often than what it's compared with, and -1 if less
+// often. It returns 0 if they tie, or if either has no records.
+pub fn direction(comparison: Comparison, counts: Counts) -> Int {
+  claim (result == 1) == (effect(comparison, counts) > 0)
+  claim (result == -1) == (effect(comparison, counts) < 0)
+  claim -1 <= result <= 1
+
+  Comparison { row, other_row, column } = comparison
+  (hits, size) = (counts.cells[row][column], counts.row_totals[row])
+  (other_hits, other_size) = if other_row is some(other) {
+    (counts.cells[other][column], counts.row_totals[other])
+  } else {
+    (counts.column_totals[column] - hits, counts.total - size)
+  }
+
+  Int((i128(hits) * other_size - i128(other_hits) * size).sign())
+}
+
+// The effect has a direction in the whole table, some layer points against it, and none with it.
+pub spec fn is_paradox(comparison: Comparison, whole: Counts, layers: [Counts]) -> Bool {
+  if effect(comparison, whole) > 0 {
+    (every layer in layers { effect(comparison, layer) <= 0 })
+      and any layer in layers { effect(comparison, layer) < 0 }
+  } else {
+    effect(comparison, whole) < 0
+      and (every layer in layers { effect(comparison, layer) >= 0 })
+      and any layer in layers { effect(comparison, layer) > 0 }
+  }
+}
+
+// This is ad - bc for the two-by-two table of the two sides, in the column and outside it. So it's
+// positive when that table's odds ratio is above 1.
+pub spec fn effect(comparison: Comparison, counts: Counts) -> Int {
+  a = counts.count_at(comparison.row, comparison.column)
+  b = (counts.row_totals.get(comparison.row) else 0) - a
+  if comparison.other_row is some(other) {
+    c = counts.count_at(other, comparison.column)
+    d = (counts.row_totals.get(other) else 0) - c
+    a * d - b * c
+  } else {
+    c = (counts.column_totals.get(comparison.column) else 0) - a
+    d = counts.total - a - b - c
+    a * d - b * c
+  }
+}
+
+// With two columns, each effect in the second mirrors one in the first.
+pub spec fn is_listed(comparison: Comparison, whole: Counts) -> Bool {
+  width = whole.column_totals.size
+  comparison.row < whole.row_totals.size
+    and comparison.column < (if width == 2 { 1 } else { width })
+    and has_listed_rows(comparison, whole)
+}
+
+// A pair of rows is listed in one order only, and with two rows "all the others" is just one row.
+spec fn has_listed_rows(comparison: Comparison, whole: Counts) -> Bool {
+  height = whole.row_totals.size
+  if comparison.other_row is some(other) { comparison.row < other < height } else { height > 2 }
+}
+
+// Leaving out the mirror images loses nothing, since each is reversed only if its listed form is.
+pub proof fn mirror_is_listed(comparison: Comparison, whole: Counts, layers: [Counts]) {
+  require every layer in layers {
+    layer.has_shape(whole.row_totals.size, whole.column_totals.size)
+  }
+
+  require fits(comparison, whole) and is_paradox(comparison, whole, layers)
+  claim is_listed(listed_form(comparison, whole), whole)
+  claim is_paradox(listed_form(comparison, whole), whole, layers)
+
+  spec listed = listed_form(comparison, whole)
+  spec same = keeps_sign(comparison, whole)
+  mirror_effect(comparison, whole)
+  prove every layer in layers {
+    effect(listed, layer)
+      == if same { effect(comparison, layer) } else { -effect(comparison, layer) }
+  } by {
+    mirror_effect(comparison, layer)
+  }
+}
+
+proof fn mirror_effect(comparison: Comparison, counts: Counts) {
+  require fits(comparison, counts)
+  claim effect(listed_form(comparison, counts), counts)
+    == if keeps_sign(comparison, counts) {
+      effect(comparison, counts)
+    } else {
+      -effect(comparison, counts)
+    }
+
+  // The steps turn the effect around once for the column, and once for the rows.
+  spec listed = listed_form(comparison, counts)
+  spec halfway = Comparison { ..comparison, column: listed.column }
+  if listed.column != comparison.column {
+    prove every r in 0..counts.row_totals.size {
+      counts.row_totals[r] == counts.count_at(r, 0) + counts.count_at(r, 1)
+    }
+
+    prove counts.total == counts.column_totals[0] + counts.column_totals[1]
+    prove effect(halfway, counts) == -effect(comparison, counts)
+  }
+
+  if comparison.other_row is none and counts.row_totals.size == 2 {
+    prove counts.total == counts.row_totals[0] + counts.row_totals[1]
+    prove counts.column_totals[listed.column]
+      == counts.count_at(0, listed.column) + counts.count_at(1, listed.column)
+    prove effect(halfway, counts)
+      == effect(Comparison { ..halfway, other_row: 1 - comparison.row }, counts)
+  }
+}
+
+// The table has the comparison's rows and column.
+pub spec fn fits(comparison: Comparison, counts: Counts) -> Bool {
+  comparison.row < counts.row_totals.size
+    and (comparison.other_row else 0) < counts.row_totals.size
+    and comparison.column < counts.column_totals.size
+}
+
+pub spec fn listed_form(comparison: Comparison, counts: Counts) -> Comparison {
+  column = if counts.column_totals.size == 2 { 0 } else { comparison.column }
+  if comparison.other_row is some(other) {
+    Comparison { row: min(comparison.row, other), other_row: max(comparison.row, other), column }
+  } else if counts.row_totals.size == 2 {
+    Comparison { row: 0, other_row: 1, column }
+  } else {
+    Comparison { ..comparison, column }
+  }
+}
+
+// Swapping either the rows or the columns turns an effect around, and swapping both restores it.
+spec fn keeps_sign(comparison: Comparison, counts: Counts) -> Bool {
+  listed = listed_form(comparison, counts)
+  (listed.row == comparison.row) == (listed.column == comparison.column)
+}
