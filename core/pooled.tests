@@ -1,0 +1,45 @@
+import ./fisher
+import ./helpers { Few, agree, berkeley, corner_of, counts_of }
+
+fn tested(layers: [Counts], options: Options = Options {}) -> Test {
+  test_strata(layers, options) else panic("some stratum has no empty margin")
+}
+
+// Rabbits that were cured or died, by the delay before penicillin, at five doses (R's manual).
+fn rabbits() -> List<Counts> {
+  [
+    counts_of([[0, 6], [0, 5]]),
+    counts_of([[3, 3], [0, 6]]),
+    counts_of([[6, 0], [2, 4]]),
+    counts_of([[5, 1], [6, 0]]),
+    counts_of([[2, 0], [5, 0]]),
+  ]
+}
+
+test "Berkeley's admissions show no association within departments" {
+  test = tested(berkeley())
+  expect test.method == :chi_square and test.degrees_of_freedom == 1
+  expect test.statistic.to_fixed(4) == "1.5246" and test.p_value.to_fixed(4) == "0.2169"
+}
+
+test "small strata get the exact test, or a rough one over budget" {
+  exact = tested(rabbits())
+  expect exact.method == :exact and exact.p_value.to_fixed(5) == "0.03994"
+  rough = tested(rabbits(), Options { exact_budget: 10 })
+  expect rough.method == :rough_chi_square and rough.statistic.to_fixed(3) == "5.657"
+}
+
+test "matched pairs get McNemar's test, and the sign test when few disagree" {
+  (first, second) = (counts_of([[1, 0], [0, 1]]), counts_of([[0, 1], [1, 0]]))
+  alike = List.filled(50, counts_of([[1, 0], [1, 0]]))
+  many = tested(List.filled(9, first) + [second] + alike)
+  expect many.method == :chi_square and agree(many.statistic, 6.4)
+  few = tested(List.filled(8, first) + [second] + alike)
+  expect few.method == :exact and agree(few.p_value, 20.0 / 512.0)
+  expect test_strata(alike, Options {}) is none
+}
+
+test "the exact test of one stratum is Fisher's" (cells: [[Few; 4]; 4]) {
+  counts = corner_of(cells, 2, 2)
+  expect agree(exact_p_value([counts], 100), fisher.p_value(counts, 100))
+}
