@@ -9,6 +9,8 @@ import ./core/association
 import ./core/chi_square
 import ./core/counts
 import ./core/odds
+import ./core/pooled
+import ./core/reversal { Comparison }
 import ./core/tabulate { Tabulation, tabulate }
 
 pub type Counts = counts.Counts
@@ -20,7 +22,9 @@ pub type Significance = association.Significance
 pub type Test = association.Test
 pub type Verdict = association.Verdict
 
-pub data Report<Row: Key, Column: Key> {
+// The verdict, test, cells and odds ratio are about the whole table, with any strata added
+// together.
+pub data Report<Row: Key, Column: Key, Stratum: Key = Unstratified> {
   // The categories of the rows and columns of `counts`. Each has at least one record.
   rows: List<Row>,
   columns: List<Column>,
@@ -34,9 +38,23 @@ pub data Report<Row: Key, Column: Key> {
   most_responsible: List<Cell<Row, Column>>,
   // This is none unless the table is two by two.
   odds_ratio: OddsRatio?,
+  // This is empty unless the records were given strata.
+  strata: List<Layer<Stratum>>,
+  // This is none unless the table is two by two, and some stratum has both rows and both columns.
+  pooled: Pooled?,
   // Reasons not to take the verdict at face value.
-  warnings: List<Warning>,
+  warnings: List<Warning<Row, Column>>,
 }
+
+// The stratum of a report that has none.
+pub data Unstratified {}
+
+// One stratum's records. `counts` has all the report's rows and columns, so some may be empty here.
+// There's an odds ratio if it's two by two and none is empty.
+pub data Layer<Stratum: Key> { stratum: Stratum, counts: Counts, odds_ratio: OddsRatio? }
+
+// The Mantel-Haenszel odds ratio and its test, which compare the rows only within each stratum.
+pub data Pooled { odds_ratio: OddsRatio, test: Test, verdict: Verdict }
 
 // One cell, compared with what independence would predict.
 pub data Cell<Row: Key, Column: Key> {
@@ -50,9 +68,25 @@ pub data Cell<Row: Key, Column: Key> {
   contribution: F64,
 }
 
-pub type Warning =
+pub type Warning<Row: Key, Column: Key> =
   // Expected counts are small and the exact test exceeded its budget, so the p-value is rough.
   | over_budget
+  // The same, for the pooled test.
+  | pooled_over_budget
+  // Simpson's paradox: some stratum points against this effect, and no stratum points with it.
+  | reversed(Effect<Row, Column>)
+  // Some strata agree with the whole table's odds ratio, but the pooled one is on the other side
+  // of 1.
+  | reversed_on_balance
+
+// In the whole table, `row` falls in `column` more often, or less often, than `other_row` does. If
+// that's none, it's compared with all the other rows together.
+pub data Effect<Row: Key, Column: Key> {
+  row: Row,
+  other_row: Row?,
+  column: Column,
+  is_more_often: Bool,
+}
 
 // Counts the records by row and column, and tests whether the column depends on the row. A function
 // may return none for a record that lacks its category, which is then skipped.
@@ -62,34 +96,115 @@ pub fn analyze<Record: Any, Row: Key + Copy + Shown, Column: Key + Copy + Shown>
   column: pure fn(Record) -> Column?,
   options: Options = Options {},
 ) -> Report<Row, Column> {
-  counted = tabulate(records, record => (try row(record), try column(record), true))
-  report_on(counted, records.size, options)
+  counted = tabulate(records, record => (try row(record), try column(record), Unstratified {}))
+  report_on_whole(counted, records.size, options)
 }
 
-fn report_on<Row: Key + Copy, Column: Key + Copy, Stratum: Key>(
-  take counted: Tabulation<Row, Column, Stratum>,
+// Does what `analyze` does, and also warns of effects that the strata reverse, and pools the odds
+// ratios of a two-by-two table. Effects compare rows, so put the groups in the rows.
+pub fn analyze_by_stratum<Record: Any, Row: Key + Copy + Shown, Column: Key + Copy + Shown, Stratum: Key + Copy + Shown>(
+  records: [Record],
+  row: pure fn(Record) -> Row?,
+  column: pure fn(Record) -> Column?,
+  stratum: pure fn(Record) -> Stratum?,
+  options: Options = Options {},
+) -> Report<Row, Column, Stratum> {
+  counted = tabulate(records, record => (try row(record), try column(record), try stratum(record)))
+  var report = report_on_whole(counted, records.size, options)
+  report.pooled = pool(counted.whole, counted.layers, options)
+  report.warnings.append(warnings_from_strata(counted, report.pooled))
+  report.strata = layers_of(counted.strata, take counted.layers, options)
+  report
+}
+
+fn report_on_whole<Row: Key + Copy, Column: Key + Copy, Stratum: Key>(
+  counted: Tabulation<Row, Column, Stratum>,
   record_count: Size,
   options: Options,
-) -> Report<Row, Column> {
-  Tabulation { rows, columns, whole, .. } = take counted
+) -> Report<Row, Column, Stratum> {
+  Tabulation { rows, columns, whole, .. } = counted
   test = association.test_table(whole, options)
-  most_responsible =
-    chi_square.most_responsible(whole).map(((r, c)) => cell_at(rows, columns, whole, r, c))
-  odds_ratio = odds_ratio_of(whole, odds.normal_spread(options.significance))
-  var warnings = List<Warning>()
-  if test?.method == :rough_chi_square { warnings.push(:over_budget) }
-
+  responsible = chi_square.most_responsible(whole)
   Report {
-    skipped: record_count - whole.total,
     rows,
     columns,
     counts: whole,
+    skipped: record_count - whole.total,
     verdict: association.verdict(test, options),
     test,
-    most_responsible,
-    odds_ratio,
-    warnings,
+    most_responsible: responsible.map(((r, c)) => cell_at(rows, columns, whole, r, c)),
+    odds_ratio: odds_ratio_of(whole, odds.normal_spread(options.significance)),
+    strata: [],
+    pooled: none,
+    warnings: if test?.method == :rough_chi_square { [:over_budget] } else { [] },
   }
+}
+
+fn pool(whole: Counts, layers: [Counts], options: Options) -> Pooled? {
+  if not whole.is_two_by_two() { return none }
+  test = try pooled.test_strata(layers, options)
+  odds_ratio = odds.odds_ratio(layers, odds.normal_spread(options.significance))
+    else panic("a stratum that can be tested has an odds ratio")
+  Pooled { odds_ratio, test, verdict: association.verdict(test, options) }
+}
+
+fn warnings_from_strata<Row: Key + Copy, Column: Key + Copy, Stratum: Key>(
+  counted: Tabulation<Row, Column, Stratum>,
+  across: Pooled?,
+) -> List<Warning<Row, Column>> {
+  Tabulation { rows, columns, whole, layers, .. } = counted
+  var warnings = reversal.reversals(whole, layers)
+    .map(found => Warning<Row, Column>.reversed(effect_of(found, rows, columns, whole)))
+  if across is some(Pooled { odds_ratio, test, .. }) {
+    if warnings.is_empty() and points_against(odds_ratio, whole) {
+      warnings.push(:reversed_on_balance)
+    }
+
+    if test.method == :rough_chi_square { warnings.push(:pooled_over_budget) }
+  }
+
+  warnings
+}
+
+fn effect_of<Row: Key + Copy, Column: Key + Copy>(
+  comparison: Comparison,
+  rows: [Row],
+  columns: [Column],
+  whole: Counts,
+) -> Effect<Row, Column> {
+  Effect {
+    row: rows[comparison.row],
+    other_row: comparison.other_row.map(other => rows[other]),
+    column: columns[comparison.column],
+    is_more_often: reversal.direction(comparison, whole) > 0,
+  }
+}
+
+// A pooled odds ratio is a ratio of rounded sums, so one that's this close to 1 has no direction.
+const rounding_allowance = 1e-9
+
+fn points_against(ratio: OddsRatio, whole: Counts) -> Bool {
+  excess = whole.excess(0, 0)
+  (excess > 0.0 and ratio.estimate < 1.0 - rounding_allowance)
+    or (excess < 0.0 and ratio.estimate > 1.0 + rounding_allowance)
+}
+
+fn layers_of<Stratum: Key + Copy>(
+  strata: [Stratum],
+  take tables: List<Counts>,
+  options: Options,
+) -> List<Layer<Stratum>> {
+  spread = odds.normal_spread(options.significance)
+  var layers = List<Layer<Stratum>>()
+  for at, layer in take tables {
+    layers.push(Layer {
+      stratum: strata[at],
+      odds_ratio: odds_ratio_of(layer, spread),
+      counts: layer,
+    })
+  }
+
+  layers
 }
 
 fn odds_ratio_of(layer: Counts, spread: F64) -> OddsRatio? {
@@ -97,7 +212,7 @@ fn odds_ratio_of(layer: Counts, spread: F64) -> OddsRatio? {
 }
 
 // Looks up any cell. This is none if no record that was used has that row, or none has that column.
-pub fn Report.cell<Row: Key + Copy, Column: Key + Copy>(
+pub fn Report.cell<Row: Key + Copy, Column: Key + Copy, Stratum: Key>(
   self,
   row: Row,
   column: Column,

@@ -17,3 +17,14 @@ pub fn answers_of(sites: [List<List<Int>>]) -> List<Answer> {
 pub fn whole(groups: List<List<Int>>, options: Options = Options {}) -> Report<Int, Int> {
   crosstab.analyze(answers_of([groups]), answer => answer.group, answer => answer.choice, options)
 }
+
+pub fn by_site(sites: [List<List<Int>>], options: Options = Options {}) -> Report<Int, Int, Int> {
+  answers = answers_of(sites)
+  crosstab.analyze_by_stratum(
+    answers,
+    one => one.group,
+    one => one.choice,
+    one => one.site,
+    options,
+  )
+}

@@ -1,0 +1,67 @@
+import crosstab { Effect, Options }
+import ./samples { by_site }
+
+test "kidney stones: the treatment that looks worse is better for each size of stone" {
+  report = by_site([[[81, 6], [234, 36]], [[192, 71], [55, 25]]])
+  expect report.counts.cells == [[273, 77], [289, 61]]
+  expect report.warnings
+    == [:reversed(Effect { row: 0, other_row: 1, column: 0, is_more_often: false })]
+  expect report.odds_ratio?.estimate.to_fixed(3) == "0.748"
+  expect report.strata.filter_map(layer => layer.odds_ratio?.estimate.to_fixed(3))
+    == ["2.077", "1.229"]
+  expect report.pooled?.odds_ratio.estimate.to_fixed(3) == "1.447"
+}
+
+test "Berkeley: two departments agree with the whole table, but on balance it's reversed" {
+  report = by_site([
+    [[512, 313], [89, 19]],
+    [[353, 207], [17, 8]],
+    [[120, 205], [202, 391]],
+    [[138, 279], [131, 244]],
+    [[53, 138], [94, 299]],
+    [[22, 351], [24, 317]],
+  ])
+
+  expect report.warnings == [:reversed_on_balance]
+  expect report.verdict == :associated and report.pooled?.verdict == :no_evidence
+}
+
+test "an effect that the strata explain away isn't reversed, but has no pooled evidence" {
+  report = by_site([[[90, 10], [9, 1]], [[1, 9], [10, 90]]])
+  expect report.verdict == :associated and report.warnings.is_empty()
+  expect report.pooled?.odds_ratio.estimate == 1.0 and report.pooled?.verdict == :no_evidence
+}
+
+test "a larger table is checked for reversals, and has no odds ratios" {
+  report =
+    by_site([[[1, 1, 98], [2, 4, 81], [20, 16, 234]], [[1, 1, 98], [30, 41, 192], [10, 15, 55]]])
+  expect report.warnings.has(:reversed(Effect {
+    row: 1,
+    other_row: 2,
+    column: 2,
+    is_more_often: false,
+  }))
+
+  expect report.pooled is none and report.strata.all(layer => layer.odds_ratio is none)
+}
+
+test "nothing is pooled when each stratum has only one row" {
+  report = by_site([[[30, 10], [0, 0]], [[0, 0], [10, 30]]])
+  expect report.verdict == :associated and report.pooled is none and report.strata.size == 2
+}
+
+test "a pooled test that exceeds its budget leaves its own warning" {
+  report =
+    by_site([[[2, 1], [1, 2]], [[20, 0], [0, 0]], [[0, 0], [0, 20]]], Options { exact_budget: 1 })
+  expect report.test?.method == :chi_square and report.warnings == [:pooled_over_budget]
+}
+
+test "a record without a stratum is left out of the whole table too" {
+  report = crosstab.analyze_by_stratum(
+    [1, 2, 3, 4],
+    n => n % 2,
+    n => n > 2,
+    n => if n < 4 { some("a") } else { none },
+  )
+  expect report.skipped == 1 and report.counts.cells == [[1, 0], [1, 1]]
+}
