@@ -5,6 +5,8 @@
 
 pub module
 
+part rules
+
 import ./core/association
 import ./core/chi_square
 import ./core/counts
@@ -96,7 +98,41 @@ pub fn analyze<Record: Any, Row: Key + Copy + Shown, Column: Key + Copy + Shown>
   column: pure fn(Record) -> Column?,
   options: Options = Options {},
 ) -> Report<Row, Column> {
+  claim result.counts.total
+    == records.count(record => row(record) is not none and column(record) is not none)
+  claim result.counts.total + result.skipped == records.size
+  claim result.counts.has_shape(result.rows.size, result.columns.size)
+  claim every r, in_row in result.rows {
+    every c, in_column in result.columns {
+      result.counts.cells[r][c]
+        == records.count(record => row(record) == in_row and column(record) == in_column)
+    }
+  }
+
+  claim result.heeds_small_counts(options)
+
   counted = tabulate(records, record => (try row(record), try column(record), Unstratified {}))
+  prove counted.strata.size <= 1 by {
+    prove if counted.strata.size > 1 { counted.strata[1] == counted.strata[0] }
+  }
+
+  prove every r, in_row in counted.rows {
+    every c, in_column in counted.columns {
+      counted.whole.cells[r][c]
+        == records.count(record => row(record) == in_row and column(record) == in_column)
+    }
+  } by {
+    if counted.strata.size == 0 {
+      prove counted.whole.total == 0
+      prove every record in records { row(record) is none or column(record) is none }
+      prove counted.whole.count_at(r, c) == 0
+    } else {
+      prove counted.whole.count_at(r, c) == counted.layers[0].count_at(r, c)
+      prove counted.layers[0].cells[r][c]
+        == records.count(record => row(record) == in_row and column(record) == in_column)
+    }
+  }
+
   report_on_whole(counted, records.size, options)
 }
 
@@ -109,6 +145,32 @@ pub fn analyze_by_stratum<Record: Any, Row: Key + Copy + Shown, Column: Key + Co
   stratum: pure fn(Record) -> Stratum?,
   options: Options = Options {},
 ) -> Report<Row, Column, Stratum> {
+  claim result.counts.total == records.count(
+    record => row(record) is not none and column(record) is not none and stratum(record) is not none
+  )
+  claim result.counts.total + result.skipped == records.size
+  claim result.strata_add_up()
+  claim every layer in result.strata {
+    every r, in_row in result.rows {
+      every c, in_column in result.columns {
+        layer.counts.cells[r][c] == records.count(
+          record => row(record) == in_row
+            and column(record) == in_column
+            and stratum(record) == layer.stratum
+        )
+      }
+    }
+  }
+
+  claim result.heeds_small_counts(options)
+  claim flags_the_reversals(
+    result.warnings,
+    result.rows,
+    result.columns,
+    result.counts,
+    result.tables(),
+  )
+
   counted = tabulate(records, record => (try row(record), try column(record), try stratum(record)))
   var report = report_on_whole(counted, records.size, options)
   report.pooled = pool(counted.whole, counted.layers, options)
@@ -122,6 +184,12 @@ fn report_on_whole<Row: Key + Copy, Column: Key + Copy, Stratum: Key>(
   record_count: Size,
   options: Options,
 ) -> Report<Row, Column, Stratum> {
+  claim identical(result.rows, counted.rows) and identical(result.columns, counted.columns)
+  claim identical(result.counts, counted.whole)
+    and result.skipped == record_count - counted.whole.total
+  claim every warning in result.warnings { warning is :over_budget }
+  claim if counted.adds_up() { result.heeds_small_counts(options) }
+
   Tabulation { rows, columns, whole, .. } = counted
   test = association.test_table(whole, options)
   responsible = chi_square.most_responsible(whole)
@@ -152,6 +220,9 @@ fn warnings_from_strata<Row: Key + Copy, Column: Key + Copy, Stratum: Key>(
   counted: Tabulation<Row, Column, Stratum>,
   across: Pooled?,
 ) -> List<Warning<Row, Column>> {
+  claim flags_the_reversals(result, counted.rows, counted.columns, counted.whole, counted.layers)
+  claim not result.has(:over_budget)
+
   Tabulation { rows, columns, whole, layers, .. } = counted
   var warnings = reversal.reversals(whole, layers)
     .map(found => Warning<Row, Column>.reversed(effect_of(found, rows, columns, whole)))
@@ -194,6 +265,9 @@ fn layers_of<Stratum: Key + Copy>(
   take tables: List<Counts>,
   options: Options,
 ) -> List<Layer<Stratum>> {
+  claim identical(result.map(layer => layer.counts), old tables)
+  claim every at, layer in result { identical(layer.stratum, strata[at]) }
+
   spread = odds.normal_spread(options.significance)
   var layers = List<Layer<Stratum>>()
   for at, layer in take tables {

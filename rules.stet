@@ -1,0 +1,67 @@
+// The terms that the claims in crosstab.stet are written in.
+
+part of crosstab
+
+// A table that can be tested is. If an expected count is small, the test is exact or has a warning.
+pub spec fn Report.heeds_small_counts(self, options: Options) -> Bool {
+  test = @test else return @rows.size < 2 or @columns.size < 2
+  if association.expects_at_least(@counts, options.min_expected) {
+    test.method == :chi_square and not @warnings.has(:over_budget)
+  } else {
+    (test.method == :exact) != @warnings.has(:over_budget)
+  }
+}
+
+pub spec fn Report.tables(self) -> [Counts] { @strata.map(layer => layer.counts) }
+
+pub spec fn Report.strata_add_up(self) -> Bool {
+  @counts.has_shape(@rows.size, @columns.size)
+    and (every layer in @tables() { layer.has_shape(@rows.size, @columns.size) })
+    and every r in 0..@rows.size {
+      every c in 0..@columns.size {
+        @counts.count_at(r, c) == @tables().sum(layer => layer.count_at(r, c))
+      }
+    }
+}
+
+// Every paradox has a warning that names its rows and column, and every such warning is of one.
+pub spec fn flags_the_reversals<Row: Key, Column: Key>(
+  warnings: [Warning<Row, Column>],
+  rows: [Row],
+  columns: [Column],
+  whole: Counts,
+  layers: [Counts],
+) -> Bool {
+  (every comparison: Comparison {
+    if reversal.is_listed(comparison, whole) and reversal.is_paradox(comparison, whole, layers) {
+      any warning in warnings {
+        warning is :reversed(effect) and effect.names(comparison, rows, columns, whole)
+      }
+    }
+  })
+    and every warning in warnings {
+      if warning is :reversed(effect) {
+        any comparison: Comparison {
+          effect.names(comparison, rows, columns, whole)
+            and reversal.is_paradox(comparison, whole, layers)
+        }
+      }
+    }
+}
+
+spec fn Effect.names(
+  self,
+  comparison: Comparison,
+  rows: [Row],
+  columns: [Column],
+  whole: Counts,
+) -> Bool {
+  rows.get(comparison.row) == @row
+    and columns.get(comparison.column) == @column
+    and (if comparison.other_row is some(other) {
+      @other_row is some(named) and rows.get(other) == named
+    } else {
+      @other_row is none
+    })
+    and @is_more_often == (reversal.effect(comparison, whole) > 0)
+}
