@@ -5,7 +5,7 @@
 
 pub module
 
-part rules
+part printing, rules
 
 import ./core/association
 import ./core/chi_square

@@ -1,0 +1,112 @@
+// Prints a report for a person to read.
+
+part of crosstab
+
+import unicode
+
+Report<Row: Key + Copy + Shown, Column: Key + Copy + Shown, Stratum: Key + Shown> is Shown {
+  fn text(self) -> Text {
+    var lines: List<Text> = [@table_text()]
+    if @skipped > 0 {
+      lines.push("Skipped {@skipped.with_noun("record", "records")} that lacked a category.")
+    }
+
+    lines.push("Verdict: {verdict_text(@verdict, @test)}")
+    for warning in @warnings { lines.push("Warning: {warning}") }
+
+    // Without evidence of an association, the largest departures may well be noise.
+    if @verdict == :associated {
+      lines.push("Most responsible:")
+      for cell in @most_responsible {
+        lines.push(
+          "  {cell.row}, {cell.column}: {cell.observed} observed, {rounded(cell.expected)} expected"
+        )
+      }
+    }
+
+    if @odds_ratio is some(ratio) {
+      lines.push(
+        "Odds ratio of {@columns[0]}, for {@rows[0]} against {@rows[1]}: {ratio_text(ratio)}"
+      )
+      for layer in @strata {
+        lines.push("  in {layer.stratum}: {ratio_text(layer.odds_ratio)}")
+      }
+    }
+
+    if @pooled is some(across) {
+      lines.push("  pooled across strata: {ratio_text(across.odds_ratio)}")
+      lines.push("Within strata: {verdict_text(across.verdict, across.test)}")
+    }
+
+    lines.join("\n")
+  }
+}
+
+Warning<Row: Key + Shown, Column: Key + Shown> is Shown {
+  fn text(self) -> Text {
+    match self {
+      :over_budget => "expected counts are small and the exact test exceeded exact_budget, so the p-value is rough"
+      :pooled_over_budget =>
+        "the exact test within strata exceeded exact_budget, so its p-value is rough"
+      :reversed(effect) => "overall, {effect}, but the strata show the opposite"
+      :reversed_on_balance => "the odds ratio pooled across strata points against the overall one"
+    }
+  }
+}
+
+Effect<Row: Key + Shown, Column: Key + Shown> is Shown {
+  fn text(self) -> Text {
+    other = if @other_row is some(row) { "{row}" } else { "the rest" }
+    "{@column} is {if @is_more_often { "more" } else { "less" }} common for {@row} than for {other}"
+  }
+}
+
+fn Report.table_text<Row: Key + Shown, Column: Key + Shown, Stratum: Key>(self) -> Text {
+  var lines = [table_line("", @columns, "total")].list()
+  for r, row in @rows {
+    lines.push(table_line("{row}", @counts.cells[r], "{@counts.row_totals[r]}"))
+  }
+
+  lines.push(table_line("total", @counts.column_totals, "{@counts.total}"))
+  alignments = [unicode.Align.left].list() + List.filled(@columns.size + 1, unicode.Align.right)
+  unicode.format_table(lines, alignments)
+}
+
+fn table_line<Item: Shown>(heading: Str, items: [Item], total: Str) -> List<Text> {
+  var line: List<Text> = [heading]
+  for item in items { line.push("{item}") }
+  line.push(total)
+  line
+}
+
+table verdict_words(verdict: Verdict) -> Str {
+  :associated  => "associated"
+  :no_evidence => "no evidence of an association"
+  :untestable  => "untestable, without two rows and two columns"
+}
+
+fn verdict_text(verdict: Verdict, test: Test?) -> Text {
+  Test { method, p_value, statistic, degrees_of_freedom } = test else return verdict_words(verdict)
+  approximate = "chi-square = {statistic.to_fixed(2)}, df = {degrees_of_freedom}"
+  source = match method {
+    :exact => "exact test"
+    :chi_square => approximate
+    :rough_chi_square => "rough {approximate}"
+  }
+
+  p = if p_value < 0.0001 { "p < 0.0001" } else { "p = {rounded(p_value)}" }
+  "{verdict_words(verdict)} ({source}, {p})"
+}
+
+fn ratio_text(ratio: OddsRatio?) -> Text {
+  OddsRatio { estimate, interval } = ratio else return "undefined"
+  range = interval else return rounded(estimate)
+  "{rounded(estimate)} ({rounded(range.low)} to {rounded(range.high)})"
+}
+
+// Rounds a number that isn't negative to three digits, or to a whole number if it's larger.
+fn rounded(number: F64) -> Text {
+  if number == 0.0 { return "0" }
+  if not number.is_finite() { return "infinite" }
+  number.to_fixed((2.0 - number.log10().floor()).to_int_clamped(0, 100))
+}

@@ -1,0 +1,45 @@
+import crosstab { Options }
+import ./samples { by_site, whole }
+
+test "an association is printed with the cells most responsible" {
+  expect "{whole([[762, 327, 468], [484, 239, 477]])}" == """
+              0    1    2  total
+    0       762  327  468   1557
+    1       484  239  477   1200
+    total  1246  566  945   2757
+
+    Verdict: associated (chi-square = 30.07, df = 2, p < 0.0001)
+    Most responsible:
+      1, 2: 477 observed, 411 expected
+      0, 2: 468 observed, 534 expected
+    """
+}
+
+test "a rough p-value is printed with its warning" {
+  lines = "{whole([[3, 1], [1, 3]], Options { exact_budget: 0 })}".lines().map(line => "{line}")
+  expect lines[5]
+    == "Verdict: no evidence of an association (rough chi-square = 2.00, df = 1, p = 0.157)"
+  expect lines[6].starts_with("Warning: expected counts are small")
+}
+
+test "a stratum's odds ratio may be zero, infinite or undefined" {
+  printed = "{by_site([[[0, 1], [1, 1]], [[1, 0], [1, 1]], [[1, 1], [0, 0]]])}"
+  expect printed.contains(
+    "\n  in 0: 0\n  in 1: infinite\n  in 2: undefined\n  pooled across strata: 1.00 ("
+  )
+  expect printed.ends_with("Within strata: no evidence of an association (exact test, p = 1.00)")
+}
+
+test "a report on no usable records says so" {
+  report = crosstab.analyze([none, some(1)], n => n, n => if n is none { some(0) } else { none })
+  expect "{report}".ends_with(
+    "Skipped 2 records that lacked a category.\nVerdict: untestable, without two rows and two columns"
+  )
+}
+
+test "any table prints, without a NaN" (sites: [[[u8; 3]; 3]; 2]) {
+  (height, width) = each((1, 2), (2, 1), (2, 2), (3, 3))
+  counts =
+    sites.map(site => List.filled_by(height, r => List.filled_by(width, c => Int(site[r][c]) % 8)))
+  expect not "{by_site(counts)}".lower_ascii().contains("nan")
+}
