@@ -11,6 +11,18 @@ test "job satisfaction and income, from R's manual" {
   expect p_value(job, plenty).to_fixed(4) == "0.7827"
 }
 
+test "larger tables agree with a separate program that uses exact fractions" {
+  (counts, reference) = each(
+    (counts_of([[1, 4, 0, 2], [0, 3, 3, 3], [3, 1, 0, 3], [0, 3, 3, 4]]), 0.17417931827359528),
+    (counts_of([[3, 5, 3, 3, 7, 4, 0], [6, 1, 2, 4, 1, 5, 6]]), 0.01772220287087359),
+    (counts_of([[8, 13, 14], [10, 3, 4], [4, 9, 14]]), 0.0381371072815738),
+    (counts_of([[2, 5, 4, 4, 4], [3, 5, 1, 1, 4], [1, 0, 1, 4, 4]]), 0.3072615947572823),
+    (counts_of([[29, 51, 65], [44, 73, 45]]), 0.008217927843627728),
+  )
+
+  expect agree(p_value(counts, plenty), reference)
+}
+
 test "a tie is found among a trillion records" {
   half = 500_000_000_000
   expect agree(p_value(counts_of([[half - 4, 4], [half, 0]]), plenty), 0.125)

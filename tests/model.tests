@@ -1,0 +1,84 @@
+// Compares whole reports with slow answers that are worked out straight from the records.
+
+import crosstab { Report }
+import random
+import ./samples { Answer, answers_of }
+
+// Makes lopsided tables, in which reversals, ties and empty rows are all common.
+fn drawn_answers(edit rng: random.Rng) -> List<Answer> {
+  (height, width) = (2 + rng.below(2), 2 + rng.below(2))
+  answers_of(List.filled_by(2 + rng.below(2), _ => {
+    List.filled_by(height, _ => {
+      scale = [1, 3, 12][rng.below(3)]
+      List.filled_by(width, _ => rng.below(scale + 1))
+    })
+  }))
+}
+
+fn report_of(answers: [Answer]) -> Report<Int, Int, Int> {
+  crosstab.analyze_by_stratum(answers, one => one.group, one => one.choice, one => one.site)
+}
+
+// How much larger a share of one group than of another made a choice, or 0 if either is absent.
+fn gap(answers: [Answer], group: Int, other: Int, choice: Int) -> F64 {
+  ours = answers.filter(one => one.group == group)
+  theirs = answers.filter(one => one.group == other)
+  if ours.is_empty() or theirs.is_empty() { return 0.0 }
+  share(ours, choice) - share(theirs, choice)
+}
+
+fn share(answers: [Answer], choice: Int) -> F64 {
+  F64(answers.count(one => one.choice == choice)) / F64(answers.size)
+}
+
+test "two groups are flagged exactly when the sites reverse the gap between their shares" {
+  var rng = random.new(1), flagged = 0
+  for _ in 0..500 {
+    answers = drawn_answers(edit rng)
+    report = report_of(answers)
+    sites = List.filled_by(3, site => answers.filter(one => one.site == site))
+    for group in report.rows {
+      for other in report.rows.filter(row => row > group) {
+        for choice in report.columns {
+          overall = gap(answers, group, other, choice)
+          agreements = sites.map(site => overall * gap(site, group, other, choice))
+          is_reversed = agreements.any(x => x < 0.0) and not agreements.any(x => x > 0.0)
+          has_warning = report.warnings.any(warning => {
+            warning is :reversed(effect)
+              and effect.row == group
+              and effect.other_row == other
+              and (effect.column == choice or report.columns.size == 2)
+          })
+
+          expect has_warning == is_reversed
+          if has_warning { flagged += 1 }
+        }
+      }
+    }
+  }
+
+  expect flagged >= 50
+}
+
+test "shuffling the records changes nothing in the report" {
+  var rng = random.new(2)
+  for _ in 0..200 {
+    var answers = drawn_answers(edit rng)
+    before = report_of(answers)
+    rng.shuffle(edit answers)
+    expect report_of(answers) == before
+  }
+}
+
+test "swapping rows and columns leaves the p-value, which is between 0 and 1" {
+  var rng = random.new(3)
+  for _ in 0..200 {
+    answers = drawn_answers(edit rng)
+    test = report_of(answers).test else continue
+    swapped = crosstab.analyze(answers, one => one.choice, one => one.group).test
+    expect 0.0 < test.p_value <= 1.0
+    expect swapped is some(other)
+      and other.method == test.method
+      and other.p_value.is_near(test.p_value, 1e-12)
+  }
+}
