@@ -1,0 +1,59 @@
+// Runs large and awkward inputs through the package, and prints how long each took.
+import crosstab
+import random
+
+data Visit { group: Int, choice: Int, site: Int }
+
+fn visits(count: Size, groups: Size, choices: Size, sites: Size) -> List<Visit> {
+  var rng = random.new(1)
+  List.filled_by(count, _ => Visit {
+    group: rng.below(groups),
+    choice: rng.below(choices),
+    site: rng.below(sites),
+  })
+}
+
+fn timed(name: Str, records: [Visit]) -> crosstab.Report<Int, Int, Int> {
+  start = Clock.monotonic()
+  report =
+    crosstab.analyze_by_stratum(records, one => one.group, one => one.choice, one => one.site)
+  Console.print("{name}: {Clock.monotonic() - start}, {report.warnings.size} warnings")
+  check(report.counts.total == records.size, "every record is counted")
+  report
+}
+
+fn check(holds: Bool, rule: Str) {
+  if not holds { panic("expected that {rule}") }
+}
+
+fn main() {
+  many = timed("5 million records", visits(5_000_000, 4, 5, 20))
+  check(
+    many.test?.method == :chi_square and many.warnings.is_empty(),
+    "large counts need no warning",
+  )
+
+  rare = timed(
+    "a rare choice",
+    visits(1_000_000, 2, 1, 50) + List.filled(8, Visit { group: 0, choice: 1, site: 0 }),
+  )
+  check(
+    rare.test?.method == :exact and rare.verdict == :associated,
+    "a rare choice is tested exactly",
+  )
+
+  tiny = timed("200,000 strata", visits(1_000_000, 2, 2, 200_000))
+  check(
+    tiny.pooled is some(pooled) and pooled.odds_ratio.estimate.is_near(1.0, 0.02),
+    "tiny strata pool to about 1",
+  )
+
+  sparse = timed("500 by 50, sparse", visits(50_000, 500, 50, 5))
+  check(sparse.warnings.has(:over_budget), "a huge sparse table exceeds the budget")
+
+  wide = timed("2 by 50,000", visits(100_000, 2, 50_000, 1))
+  check(wide.warnings == [:over_budget], "a wide table exceeds the budget")
+
+  hard = timed("2 by 30", visits(280, 2, 30, 1))
+  check(hard.test?.method == :exact, "a long table of small counts fits the default budget")
+}
