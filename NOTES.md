@@ -12,3 +12,12 @@
 4. A p-value or an odds ratio is the one that the textbook method gives, and is never NaN.
 5. The answer doesn't depend on the order of my records.
 6. An exact test stops when its budget is spent, however hard the table is.
+
+## Other rules
+- A record without a stratum is left out of the whole table too. A category that only skipped records have gets no row or column.
+- Two different categories that print alike stay separate, in the order that they were first seen. That's the one exception to rule 5.
+- An exact p-value adds up the outcomes that are no more likely than the observed one. Chances within one part in ten million count as tied.
+- The pooled test's expected counts are judged over all the strata together (Mantel and Fleiss's criterion), so many tiny strata can still get the chi-square test.
+- A stratum with an empty row or column has no odds ratio, and adds nothing to the pooled one.
+- Nothing is added to empty cells. An odds ratio may be 0 or infinite, and then has no interval.
+- A printed report lists the cells most responsible only if the verdict is `:associated`.
