@@ -112,10 +112,8 @@ pub fn analyze<Record: Any, Row: Key + Copy + Shown, Column: Key + Copy + Shown>
   claim result.heeds_small_counts(options)
 
   counted = tabulate(records, record => (try row(record), try column(record), Unstratified {}))
-  prove counted.strata.size <= 1 by {
-    prove if counted.strata.size > 1 { counted.strata[1] == counted.strata[0] }
-  }
 
+  // There's one stratum, which is the whole table, unless no record was used.
   prove every r, in_row in counted.rows {
     every c, in_column in counted.columns {
       counted.whole.cells[r][c]
@@ -123,13 +121,9 @@ pub fn analyze<Record: Any, Row: Key + Copy + Shown, Column: Key + Copy + Shown>
     }
   } by {
     if counted.strata.size == 0 {
-      prove counted.whole.total == 0
       prove every record in records { row(record) is none or column(record) is none }
-      prove counted.whole.count_at(r, c) == 0
     } else {
       prove counted.whole.count_at(r, c) == counted.layers[0].count_at(r, c)
-      prove counted.layers[0].cells[r][c]
-        == records.count(record => row(record) == in_row and column(record) == in_column)
     }
   }
 

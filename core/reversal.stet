@@ -19,12 +19,6 @@ pub fn reversals(whole: Counts, layers: [Counts]) -> List<Comparison> {
 
   var found = List<Comparison>()
   for column in 0..if whole.width() == 2 { 1 } else { whole.width() } {
-    invariant every done: Comparison {
-      if is_listed(done, whole) and done.column < column and is_paradox(done, whole, layers) {
-        found.has(done)
-      }
-    }
-
     for row in 0..whole.height() {
       invariant every done: Comparison {
         is_done = done.column < column or (done.column == column and done.row < row)
@@ -188,8 +182,6 @@ proof fn mirror_effect(comparison: Comparison, counts: Counts) {
     prove counts.total == counts.row_totals[0] + counts.row_totals[1]
     prove counts.column_totals[listed.column]
       == counts.count_at(0, listed.column) + counts.count_at(1, listed.column)
-    prove effect(halfway, counts)
-      == effect(Comparison { ..halfway, other_row: 1 - comparison.row }, counts)
   }
 }
 

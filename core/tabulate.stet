@@ -115,7 +115,7 @@ type Axis<Label: Key> { labels: List<Label>, positions: Map<Label, Size> }
 fn Axis.of<Label: Key + Copy + Shown>(seen: [Label]) -> Axis<Label> {
   var labels = List<Label>(), positions = Map<Label, Size>()
   for label in in_printed_order(Set.of(seen).keys()) {
-    if positions.has(label) { continue }
+    if positions.has(label) { continue }  // The Set has no repeats, but this shows the prover so.
     positions[label] = labels.size
     labels.push(label)
   }
