@@ -1,4 +1,4 @@
-import crosstab { Options }
+import crosstab { Options, Warning }
 import ./samples { by_site, whole }
 
 test "an association is printed with the cells most responsible" {
@@ -42,4 +42,11 @@ test "any table prints, without a NaN" (sites: [[[u8; 3]; 3]; 2]) {
   counts =
     sites.map(site => List.filled_by(height, r => List.filled_by(width, c => Int(site[r][c]) % 8)))
   expect not "{by_site(counts)}".lower_ascii().contains("nan")
+}
+
+test "the warnings about the pooled result say what's wrong" {
+  expect "{Warning<Int, Int>.pooled_over_budget}".starts_with(
+    "the exact test within strata exceeded"
+  )
+  expect "{Warning<Int, Int>.reversed_on_balance}".ends_with("points against the overall one")
 }
