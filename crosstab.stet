@@ -13,7 +13,7 @@ import ./core/counts
 import ./core/odds
 import ./core/pooled
 import ./core/reversal { Comparison }
-import ./core/tabulate { Tabulation, tabulate }
+import ./core/tabulate { Tabulation, has_no_repeats, tabulate }
 
 pub type Counts = counts.Counts
 pub type Interval = odds.Interval
@@ -102,6 +102,7 @@ pub fn analyze<Record: Any, Row: Key + Copy + Shown, Column: Key + Copy + Shown>
     == records.count(record => row(record) is not none and column(record) is not none)
   claim result.counts.total + result.skipped == records.size
   claim result.counts.has_shape(result.rows.size, result.columns.size)
+  claim result.lists_each_category_once()
   claim every r, in_row in result.rows {
     every c, in_column in result.columns {
       result.counts.cells[r][c]
@@ -144,6 +145,7 @@ pub fn analyze_by_stratum<Record: Any, Row: Key + Copy + Shown, Column: Key + Co
   )
   claim result.counts.total + result.skipped == records.size
   claim result.strata_add_up()
+  claim result.lists_each_category_once()
   claim every layer in result.strata {
     every r, in_row in result.rows {
       every c, in_column in result.columns {
@@ -181,6 +183,7 @@ fn report_on_whole<Row: Key + Copy, Column: Key + Copy, Stratum: Key>(
   claim identical(result.rows, counted.rows) and identical(result.columns, counted.columns)
   claim identical(result.counts, counted.whole)
     and result.skipped == record_count - counted.whole.total
+  claim result.strata.is_empty() and result.pooled is none
   claim every warning in result.warnings { warning is :over_budget }
   claim if counted.adds_up() { result.heeds_small_counts(options) }
 

@@ -2,6 +2,15 @@
 
 part of crosstab
 
+// Each row, column and stratum is listed once, and has a record.
+pub spec fn Report.lists_each_category_once(self) -> Bool {
+  has_no_repeats(@rows)
+    and has_no_repeats(@columns)
+    and has_no_repeats(@strata.map(layer => layer.stratum))
+    and @counts.has_no_empty_margin()
+    and every layer in @strata { layer.counts.total > 0 }
+}
+
 // A table that can be tested is. If an expected count is small, the test is exact or has a warning.
 pub spec fn Report.heeds_small_counts(self, options: Options) -> Bool {
   test = @test else return @rows.size < 2 or @columns.size < 2

@@ -68,6 +68,11 @@ pub spec fn Counts.has_shape(self, height: Int, width: Int) -> Bool {
   @row_totals.size == height and @column_totals.size == width
 }
 
+// Every row and column has a record, so no expected count is 0.
+pub spec fn Counts.has_no_empty_margin(self) -> Bool {
+  (every sum in @row_totals { sum > 0 }) and every sum in @column_totals { sum > 0 }
+}
+
 // A cell's count, which is 0 outside the table.
 pub spec fn Counts.count_at(self, row: Int, column: Int) -> Int {
   if 0 <= row < @cells.size and 0 <= column < @cells[row].size { @cells[row][column] } else { 0 }

@@ -18,6 +18,7 @@ pub fn tabulate<Record: Any, Row: Key + Copy + Shown, Column: Key + Copy + Shown
   cell_of: pure fn(Record) -> (Row, Column, Stratum)?,
 ) -> Tabulation<Row, Column, Stratum> {
   claim result.adds_up()
+  claim result.has_no_empty_category()
   claim result.whole.total == records.count(record => cell_of(record) is not none)
   claim every s, stratum in result.strata {
     every r, row in result.rows {
@@ -47,7 +48,11 @@ pub spec fn Tabulation.adds_up(self) -> Bool {
     }
 }
 
-spec fn has_no_repeats<Label: Exact + Equal>(labels: [Label]) -> Bool {
+pub spec fn Tabulation.has_no_empty_category(self) -> Bool {
+  @whole.has_no_empty_margin() and every layer in @layers { layer.total > 0 }
+}
+
+pub spec fn has_no_repeats<Label: Exact + Equal>(labels: [Label]) -> Bool {
   every i in 0..labels.size {
     every j in 0..i { labels[i] != labels[j] }
   }
@@ -58,6 +63,7 @@ fn tally<Record: Any, Cell: Key + Copy>(
   cell_of: pure fn(Record) -> Cell?,
 ) -> Map<Cell, Size> {
   claim result.values().sum() == records.count(record => cell_of(record) is not none)
+  claim every _, count in result { count > 0 }
   claim every cell: Cell {
     (result.get(cell) else 0) == records.count(record => cell_of(record) == cell)
   }
@@ -73,7 +79,9 @@ fn tally<Record: Any, Cell: Key + Copy>(
 fn lay_out<Row: Key + Copy + Shown, Column: Key + Copy + Shown, Stratum: Key + Copy + Shown>(
   counts: Map<(Row, Column, Stratum), Size>,
 ) -> Tabulation<Row, Column, Stratum> {
+  proved require every _, count in counts { count > 0 }
   claim result.adds_up()
+  claim result.has_no_empty_category()
   claim result.whole.total == counts.values().sum()
   claim every s, stratum in result.strata {
     every r, row in result.rows {
@@ -98,6 +106,13 @@ fn lay_out<Row: Key + Copy + Shown, Column: Key + Copy + Shown, Stratum: Key + C
       }
     }
 
+    invariant every cell, _ in counts {
+      _rest.has(cell)
+        or (whole.row_totals[rows.position(cell.0)] > 0
+          and whole.column_totals[columns.position(cell.1)] > 0
+          and layers[strata.position(cell.2)].total > 0)
+    }
+
     r = rows.position(row)
     c = columns.position(column)
     whole.add(r, c, count)
@@ -113,6 +128,9 @@ type Axis<Label: Key> { labels: List<Label>, positions: Map<Label, Size> }
   claim every label, at in @positions { at < @labels.size and @labels[at] == label }
 
 fn Axis.of<Label: Key + Copy + Shown>(seen: [Label]) -> Axis<Label> {
+  claim every label in result.labels { seen.has(label) }
+  claim every label in seen { result.positions.has(label) }
+
   var labels = List<Label>(), positions = Map<Label, Size>()
   for label in in_printed_order(Set.of(seen).keys()) {
     if positions.has(label) { continue }  // The Set has no repeats, but this shows the prover so.
@@ -130,6 +148,9 @@ fn Axis.position(self, label: Label) -> Size {
 // Sorts categories by how they print, since a variant has no order of its own. If they were left in
 // the order that they were seen, shuffling the records could turn an odds ratio upside down.
 fn in_printed_order<Label: Key + Copy + Shown>(labels: [Label]) -> List<Label> {
+  claim every label in result { labels.has(label) }
+  claim every label in labels { result.has(label) }
+
   var keyed = labels.map(label => (sort_key("{label}"), label))
   keyed.sort_with((a, b) => a.0 < b.0)
   keyed.map(((_, label)) => label)
