@@ -111,6 +111,7 @@ pub fn analyze<Record: Any, Row: Key + Copy + Shown, Column: Key + Copy + Shown>
   }
 
   claim result.heeds_small_counts(options)
+  claim follows_from(result.verdict, result.test, options.significance)
 
   counted = tabulate(records, record => (try row(record), try column(record), Unstratified {}))
 
@@ -159,6 +160,7 @@ pub fn analyze_by_stratum<Record: Any, Row: Key + Copy + Shown, Column: Key + Co
   }
 
   claim result.heeds_small_counts(options)
+  claim follows_from(result.verdict, result.test, options.significance)
   claim flags_the_reversals(
     result.warnings,
     result.rows,
@@ -186,6 +188,7 @@ fn report_on_whole<Row: Key + Copy, Column: Key + Copy, Stratum: Key>(
   claim result.strata.is_empty() and result.pooled is none
   claim every warning in result.warnings { warning is :over_budget }
   claim if counted.adds_up() { result.heeds_small_counts(options) }
+  claim follows_from(result.verdict, result.test, options.significance)
 
   Tabulation { rows, columns, whole, .. } = counted
   test = association.test_table(whole, options)

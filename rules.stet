@@ -11,13 +11,21 @@ pub spec fn Report.lists_each_category_once(self) -> Bool {
     and every layer in @strata { layer.counts.total > 0 }
 }
 
-// A table that can be tested is. If an expected count is small, the test is exact or has a warning.
+// A table that can be tested is. If an expected count is small, the test is exact, or else the
+// exact test exceeds its budget, and both the method and a warning say so.
 pub spec fn Report.heeds_small_counts(self, options: Options) -> Bool {
-  test = @test else return @rows.size < 2 or @columns.size < 2
-  if association.expects_at_least(@counts, options.min_expected) {
-    test.method == :chi_square and not @warnings.has(:over_budget)
-  } else {
-    (test.method == :exact) != @warnings.has(:over_budget)
+  test = @test else return (@rows.size < 2 or @columns.size < 2) and not @warnings.has(:over_budget)
+  (test.method == :chi_square) == association.expects_at_least(@counts, options.min_expected)
+    and (test.method == :rough_chi_square) == @warnings.has(:over_budget)
+    and test.comes_from(@counts, options.exact_budget)
+}
+
+// A verdict of association needs a p-value that's at or below the significance level.
+pub spec fn follows_from(verdict: Verdict, test: Test?, significance: F64) -> Bool {
+  match verdict {
+    :associated => test is some(found) and found.p_value <= significance
+    :no_evidence => test is some(found) and not (found.p_value <= significance)
+    :untestable => test is none
   }
 }
 

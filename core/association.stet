@@ -47,6 +47,8 @@ pub fn test_table(counts: Counts, options: Options) -> Test? {
     fisher.p_value(counts, options.exact_budget) failed
   }
 
+  claim if result is some(test) { test.comes_from(counts, options.exact_budget) }
+
   if counts.height() < 2 or counts.width() < 2 { return none }
   degrees_of_freedom = (counts.height() - 1) * (counts.width() - 1)
   approximate = chi_square_test(chi_square.statistic(counts), degrees_of_freedom)
@@ -61,6 +63,26 @@ pub fn test_table(counts: Counts, options: Options) -> Test? {
 pub fn chi_square_test(statistic: F64, degrees_of_freedom: Size) -> Test {
   p_value = chi_square.upper_tail(statistic, degrees_of_freedom)
   Test { method: :chi_square, p_value, statistic, degrees_of_freedom }
+}
+
+// An exact p-value is Fisher's, and a rough one means that Fisher's test can't be done in `steps`.
+pub spec fn Test.comes_from(self, counts: Counts, steps: Size) -> Bool {
+  height = counts.row_totals.size
+  width = counts.column_totals.size
+  height >= 2
+    and width >= 2
+    and @degrees_of_freedom == (height - 1) * (width - 1)
+    and identical(@statistic, chi_square.statistic(counts))
+    and match @method {
+      :exact => fisher.p_value(counts, steps) returns exact and identical(@p_value, exact)
+      :rough_chi_square => fisher.p_value(counts, steps) fails _ and @is_approximate()
+      :chi_square => @is_approximate()
+    }
+}
+
+// The p-value is the chi-square distribution's, for the test's own statistic.
+pub spec fn Test.is_approximate(self) -> Bool {
+  identical(@p_value, chi_square.upper_tail(@statistic, @degrees_of_freedom))
 }
 
 // This compares integers, so that rounding can't tip an expected count of exactly 5.

@@ -32,3 +32,8 @@ test "the verdict follows the significance level" {
   expect verdict(tea, Options { significance: 0.01 }) == :no_evidence
   expect verdict(test_table(counts_of([[3, 4]]), Options {}), Options {}) == :untestable
 }
+
+test "a p-value that equals the significance level shows an association" {
+  test = Test { ..tested([[4, 0], [0, 4]]), p_value: 0.05 }
+  expect verdict(test, Options {}) == :associated
+}
