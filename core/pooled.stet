@@ -4,12 +4,15 @@ import ./association { Options, Test, chi_square_test }
 import ./budget { Budget, OverBudget }
 import ./counts { Counts }
 import ./fisher { tie_tolerance }
+import ./fraction { Fraction, add_up_to_at_least, sum_of }
 import ./hypergeometric { Draw }
 
 // Runs the Cochran-Mantel-Haenszel test, or its exact form if expected counts are small. This is
 // none if every stratum has an empty row or column.
 pub fn test_strata(layers: [Counts], options: Options) -> Test? {
   require layers.all(layer => layer.is_two_by_two())
+  claim (result is none) == informative(layers).is_empty()
+  claim if result is some(test) { suits_strata(test, layers, options) }
 
   // An empty row or column leaves only one possible table, which says nothing.
   tables = layers.filter(layer => not layer.row_totals.has(0) and not layer.column_totals.has(0))
@@ -21,7 +24,7 @@ pub fn test_strata(layers: [Counts], options: Options) -> Test? {
   }
 
   approximate = chi_square_test(excess * excess / variance, 1)
-  if pooled_expected_count(tables) >= F64(options.min_expected) { return approximate }
+  if has_room_to_vary(tables, options.min_expected) { return approximate }
   p_value = exact_p_value(tables, options.exact_budget) catch OverBudget(_) {
     return Test { ..approximate, method: :rough_chi_square }
   }
@@ -29,16 +32,30 @@ pub fn test_strata(layers: [Counts], options: Options) -> Test? {
   Test { ..approximate, method: :exact, p_value }
 }
 
-// Mantel and Fleiss's measure of how much room the first cells' total has to vary. For one table
-// it's the smallest expected count. Many small strata, such as matched pairs, can add up to enough.
-fn pooled_expected_count(tables: [Counts]) -> F64 {
-  var below = 0.0, above = 0.0
-  for counts in tables {
-    below += min(counts.expected(0, 0), counts.expected(1, 1))
-    above += min(counts.expected(0, 1), counts.expected(1, 0))
-  }
+// Mantel and Fleiss's criterion, of how much room the first cells' total has to vary. For one table
+// that's its smallest expected count. Many small strata, such as matched pairs, can add up to
+// enough.
+fn has_room_to_vary(tables: [Counts], min_expected: Size) -> Bool {
+  proved require every counts in tables { counts.has_shape(2, 2) and counts.has_no_empty_margin() }
+  claim result == meets_mantel_fleiss(tables, min_expected)
 
-  min(below, above)
+  below = tables.map(counts => least_on_diagonal(counts, 0))
+  above = tables.map(counts => least_on_diagonal(counts, 1))
+  prove below == tables.map(counts => above_lowest(counts))
+  prove above == tables.map(counts => below_highest(counts))
+  add_up_to_at_least(below, min_expected) and add_up_to_at_least(above, min_expected)
+}
+
+// The smaller expected count on the diagonal that starts in this column of the first row.
+fn least_on_diagonal(counts: Counts, column: Size) -> Fraction {
+  proved require counts.has_shape(2, 2) and counts.has_no_empty_margin() and column < 2
+  claim result == if column == 0 { above_lowest(counts) } else { below_highest(counts) }
+
+  prove counts.total == counts.row_totals[0] + counts.row_totals[1]
+  prove counts.total == counts.column_totals[0] + counts.column_totals[1]
+  upper = i128(counts.row_totals[0]) * counts.column_totals[column]
+  lower = i128(counts.row_totals[1]) * counts.column_totals[1 - column]
+  Fraction { top: min(upper, lower), bottom: counts.total }
 }
 
 // Returns the chance, given each table's margins, of a total of the first cells that's no more
@@ -69,4 +86,48 @@ fn exact_p_value(tables: [Counts], steps: Size) -> F64 fails OverBudget {
 
   // Rounding can take the sum just past 1.
   min(chances.filter(chance => chance <= limit).sum(), 1.0)
+}
+
+// The strata that have a record in each row and column.
+pub spec fn informative(layers: [Counts]) -> [Counts] {
+  layers.filter(layer => layer.has_shape(2, 2) and layer.has_no_empty_margin())
+}
+
+// The test is the chi-square one just if expected counts are large enough. Otherwise it's exact, or
+// else it's marked as rough and the exact test exceeds its budget.
+pub spec fn suits_strata(test: Test, layers: [Counts], options: Options) -> Bool {
+  tables = informative(layers)
+  (test.method == :chi_square) == meets_mantel_fleiss(tables, options.min_expected)
+    and test.degrees_of_freedom == 1
+    and match test.method {
+      :exact =>
+        exact_p_value(tables, options.exact_budget) returns exact and identical(test.p_value, exact)
+      :rough_chi_square =>
+        exact_p_value(tables, options.exact_budget) fails _ and test.is_approximate()
+      :chi_square => test.is_approximate()
+    }
+}
+
+// As the 1980 paper puts it, the expected total of the first cells is at least `minimum` away from
+// both the lowest and the highest total that the margins allow.
+spec fn meets_mantel_fleiss(tables: [Counts], minimum: Int) -> Bool {
+  require every counts in tables { counts.has_shape(2, 2) and counts.has_no_empty_margin() }
+
+  sum_of(tables.map(counts => above_lowest(counts))).is_at_least(minimum)
+    and sum_of(tables.map(counts => below_highest(counts))).is_at_least(minimum)
+}
+
+spec fn above_lowest(counts: Counts) -> Fraction {
+  require counts.has_shape(2, 2) and counts.has_no_empty_margin()
+
+  (row, column) = (counts.row_totals[0], counts.column_totals[0])
+  lowest = max(0, row + column - counts.total)
+  Fraction { top: row * column - lowest * counts.total, bottom: counts.total }
+}
+
+spec fn below_highest(counts: Counts) -> Fraction {
+  require counts.has_shape(2, 2) and counts.has_no_empty_margin()
+
+  (row, column) = (counts.row_totals[0], counts.column_totals[0])
+  Fraction { top: min(row, column) * counts.total - row * column, bottom: counts.total }
 }

@@ -29,6 +29,31 @@ test "small strata get the exact test, or a rough one over budget" {
   expect rough.method == :rough_chi_square and rough.statistic.to_fixed(3) == "5.657"
 }
 
+test "a pooled expected count of exactly 5 isn't small, though it's a sum of thirds" {
+  triple = counts_of([[1, 0], [0, 2]])
+  expect tested(List.filled(15, triple)).method == :chi_square
+  expect tested(List.filled(14, triple)).method == :exact
+}
+
+test "a small expected count calls for the exact test, whichever cell it's in" {
+  counts = each(
+    counts_of([[2, 8], [8, 82]]),
+    counts_of([[8, 2], [82, 8]]),
+    counts_of([[8, 82], [2, 8]]),
+    counts_of([[82, 8], [8, 2]]),
+  )
+
+  expect tested(List.filled(4, counts)).method == :exact
+  expect tested(List.filled(5, counts)).method == :chi_square
+}
+
+test "the caller chooses what counts as small within strata" {
+  even = [counts_of([[7, 3], [3, 7]]), counts_of([[3, 1], [1, 3]])]
+  expect tested(even, Options { min_expected: 7 }).method == :chi_square
+  expect tested(even, Options { min_expected: 8 }).method == :exact
+  expect tested(rabbits(), Options { min_expected: 0 }).method == :chi_square
+}
+
 test "matched pairs get McNemar's test, and the sign test when few disagree" {
   (first, second) = (counts_of([[1, 0], [0, 1]]), counts_of([[0, 1], [1, 0]]))
   alike = List.filled(50, counts_of([[1, 0], [1, 0]]))

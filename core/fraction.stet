@@ -1,0 +1,56 @@
+// Compares a sum of fractions with a whole number, exactly. In floats, fifteen thirds are under 5.
+
+import big { Integer }
+
+pub data Fraction { top: i128, bottom: Size } where top >= 0 and bottom > 0
+
+pub fn add_up_to_at_least(fractions: [Fraction], minimum: Size) -> Bool {
+  claim result == sum_of(fractions).is_at_least(minimum)
+
+  var top = Integer.from_int(0), bottom = Integer.from_int(1)
+  for at, fraction in fractions {
+    invariant bottom.value() > 0
+    invariant top.value() * sum_of(fractions[..at]).bottom
+      == sum_of(fractions[..at]).top * bottom.value()
+
+    // Most sums pass the minimum long before their end.
+    if top.compare(bottom.mul_int(minimum)) >= 0 {
+      proof never_shrinks(fractions, at, minimum)
+      return true
+    }
+
+    // The common denominator only grows for a new one, which keeps a long sum quick.
+    division =
+      bottom.div_rem_floor(Integer.from_int(fraction.bottom)) else panic("no denominator is 0")
+    if division.remainder.is_zero() {
+      top = top.add(division.quotient.mul(Integer.from_i128(fraction.top)))
+    } else {
+      top = top.mul_int(fraction.bottom).add(bottom.mul(Integer.from_i128(fraction.top)))
+      bottom = bottom.mul_int(fraction.bottom)
+    }
+  }
+
+  top.compare(bottom.mul_int(minimum)) >= 0
+}
+
+// A fraction of any size.
+pub spec data Sum { top: Int, bottom: Int }
+
+pub spec fn Sum.is_at_least(self, minimum: Int) -> Bool { @top >= minimum * @bottom }
+
+pub spec fn sum_of(fractions: [Fraction]) -> Sum {
+  claim result.bottom > 0
+
+  last = fractions.last() else return Sum { top: 0, bottom: 1 }
+  rest = sum_of(fractions[..fractions.size - 1])
+  Sum { top: rest.top * last.bottom + last.top * rest.bottom, bottom: rest.bottom * last.bottom }
+}
+
+proof fn never_shrinks(fractions: [Fraction], count: Int, minimum: Int) {
+  require 0 <= count <= fractions.size, sum_of(fractions[..count]).is_at_least(minimum)
+  claim sum_of(fractions).is_at_least(minimum)
+
+  if count < fractions.size {
+    never_shrinks(fractions[..fractions.size - 1], count, minimum)
+  }
+}
