@@ -161,6 +161,11 @@ pub fn analyze_by_stratum<Record: Any, Row: Key + Copy + Shown, Column: Key + Co
 
   claim result.heeds_small_counts(options)
   claim follows_from(result.verdict, result.test, options.significance)
+  claim result.pooled_heeds_small_counts(options)
+  claim if result.pooled is some(across) {
+    follows_from(across.verdict, across.test, options.significance)
+  }
+
   claim flags_the_reversals(
     result.warnings,
     result.rows,
@@ -222,6 +227,7 @@ fn warnings_from_strata<Row: Key + Copy, Column: Key + Copy, Stratum: Key>(
 ) -> List<Warning<Row, Column>> {
   claim flags_the_reversals(result, counted.rows, counted.columns, counted.whole, counted.layers)
   claim not result.has(:over_budget)
+  claim result.has(:pooled_over_budget) == (across?.test.method == :rough_chi_square)
 
   Tabulation { rows, columns, whole, layers, .. } = counted
   var warnings = reversal.reversals(whole, layers)

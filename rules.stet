@@ -20,6 +20,17 @@ pub spec fn Report.heeds_small_counts(self, options: Options) -> Bool {
     and test.comes_from(@counts, options.exact_budget)
 }
 
+// The same goes for the test within strata, which is made if any stratum of a two-by-two table has
+// both rows and both columns.
+pub spec fn Report.pooled_heeds_small_counts(self, options: Options) -> Bool {
+  across = @pooled
+    else return pooled.informative(@tables()).is_empty() and not @warnings.has(:pooled_over_budget)
+
+  not pooled.informative(@tables()).is_empty()
+    and pooled.suits_strata(across.test, @tables(), options)
+    and (across.test.method == :rough_chi_square) == @warnings.has(:pooled_over_budget)
+}
+
 // A verdict of association needs a p-value that's at or below the significance level.
 pub spec fn follows_from(verdict: Verdict, test: Test?, significance: F64) -> Bool {
   match verdict {

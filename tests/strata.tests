@@ -56,6 +56,23 @@ test "a pooled test that exceeds its budget leaves its own warning" {
   expect report.test?.method == :chi_square and report.warnings == [:pooled_over_budget]
 }
 
+test "a warning of reversal doesn't crowd out the warnings of rough p-values" {
+  sites: List<List<List<Int>>> = [[[1, 0], [3, 1]], [[1, 3], [0, 1]], [[1, 2], [1, 1]]]
+  no_budget = Options { exact_budget: 0 }
+  expect by_site(sites[..2], no_budget).warnings
+    is [:over_budget, :reversed(_), :pooled_over_budget]
+  expect by_site(sites, no_budget).warnings
+    == [:over_budget, :reversed_on_balance, :pooled_over_budget]
+}
+
+test "the pooled test and its verdict follow the options" {
+  sites: List<List<List<Int>>> = [[[7, 3], [3, 7]], [[3, 1], [1, 3]]]
+  expect by_site(sites).pooled?.test.method == :chi_square
+  expect by_site(sites, Options { min_expected: 8 }).pooled?.test.method == :exact
+  expect by_site(sites).pooled?.verdict == :associated
+  expect by_site(sites, Options { significance: 0.01 }).pooled?.verdict == :no_evidence
+}
+
 test "a record without a stratum is left out of the whole table too" {
   report = crosstab.analyze_by_stratum(
     [1, 2, 3, 4],
