@@ -112,6 +112,7 @@ pub fn analyze<Record: Any, Row: Key + Copy + Shown, Column: Key + Copy + Shown>
 
   claim result.heeds_small_counts(options)
   claim follows_from(result.verdict, result.test, options.significance)
+  claim result.has_its_odds_ratios(options.significance)
 
   counted = tabulate(records, record => (try row(record), try column(record), Unstratified {}))
 
@@ -161,6 +162,7 @@ pub fn analyze_by_stratum<Record: Any, Row: Key + Copy + Shown, Column: Key + Co
 
   claim result.heeds_small_counts(options)
   claim follows_from(result.verdict, result.test, options.significance)
+  claim result.has_its_odds_ratios(options.significance)
   claim result.pooled_heeds_small_counts(options)
   claim if result.pooled is some(across) {
     follows_from(across.verdict, across.test, options.significance)
@@ -194,6 +196,7 @@ fn report_on_whole<Row: Key + Copy, Column: Key + Copy, Stratum: Key>(
   claim every warning in result.warnings { warning is :over_budget }
   claim if counted.adds_up() { result.heeds_small_counts(options) }
   claim follows_from(result.verdict, result.test, options.significance)
+  claim result.has_its_odds_ratios(options.significance)
 
   Tabulation { rows, columns, whole, .. } = counted
   test = association.test_table(whole, options)
@@ -273,6 +276,9 @@ fn layers_of<Stratum: Key + Copy>(
 ) -> List<Layer<Stratum>> {
   claim identical(result.map(layer => layer.counts), old tables)
   claim every at, layer in result { identical(layer.stratum, strata[at]) }
+  claim every layer in result {
+    is_ratio_of(layer.odds_ratio, [layer.counts], options.significance)
+  }
 
   spread = odds.normal_spread(options.significance)
   var layers = List<Layer<Stratum>>()

@@ -40,6 +40,21 @@ pub spec fn follows_from(verdict: Verdict, test: Test?, significance: F64) -> Bo
   }
 }
 
+// Each odds ratio is that of its own tables, with an interval at the caller's significance level.
+pub spec fn Report.has_its_odds_ratios(self, significance: F64) -> Bool {
+  is_ratio_of(@odds_ratio, [@counts], significance)
+    and (every layer in @strata { is_ratio_of(layer.odds_ratio, [layer.counts], significance) })
+    and if @pooled is some(across) { is_ratio_of(across.odds_ratio, @tables(), significance) }
+}
+
+spec fn is_ratio_of(ratio: OddsRatio?, tables: [Counts], significance: F64) -> Bool {
+  if every counts in tables { counts.has_shape(2, 2) } {
+    identical(ratio, odds.odds_ratio(tables, odds.normal_spread(significance)))
+  } else {
+    ratio is none
+  }
+}
+
 pub spec fn Report.tables(self) -> [Counts] { @strata.map(layer => layer.counts) }
 
 pub spec fn Report.strata_add_up(self) -> Bool {

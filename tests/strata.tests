@@ -1,4 +1,4 @@
-import crosstab { Effect, Options }
+import crosstab { Effect, OddsRatio, Options }
 import ./samples { by_site }
 
 test "kidney stones: the treatment that looks worse is better for each size of stone" {
@@ -10,6 +10,20 @@ test "kidney stones: the treatment that looks worse is better for each size of s
   expect report.strata.filter_map(layer => layer.odds_ratio?.estimate.to_fixed(3))
     == ["2.077", "1.229"]
   expect report.pooled?.odds_ratio.estimate.to_fixed(3) == "1.447"
+}
+
+fn ends_of(ratio: OddsRatio?) -> Text {
+  range = ratio?.interval else return "none"
+  "{range.low.to_fixed(4)} to {range.high.to_fixed(4)}"
+}
+
+// The references were worked out with mpmath.
+test "every interval follows the significance" {
+  report = by_site([[[81, 6], [234, 36]], [[192, 71], [55, 25]]], Options { significance: 0.01 })
+  expect ends_of(report.odds_ratio) == "0.4575 to 1.2242"
+  expect report.strata.map(layer => ends_of(layer.odds_ratio))
+    == ["0.6360 to 6.7820", "0.6001 to 2.5176"]
+  expect ends_of(report.pooled?.odds_ratio) == "0.7932 to 2.6391"
 }
 
 test "Berkeley: two departments agree with the whole table, but on balance it's reversed" {
