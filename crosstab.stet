@@ -175,6 +175,7 @@ pub fn analyze_by_stratum<Record: Any, Row: Key + Copy + Shown, Column: Key + Co
     result.counts,
     result.tables(),
   )
+  claim flags_the_balance(result.warnings, result.pooled, result.counts)
 
   counted = tabulate(records, record => (try row(record), try column(record), try stratum(record)))
   var report = report_on_whole(counted, records.size, options)
@@ -229,12 +230,17 @@ fn warnings_from_strata<Row: Key + Copy, Column: Key + Copy, Stratum: Key>(
   across: Pooled?,
 ) -> List<Warning<Row, Column>> {
   claim flags_the_reversals(result, counted.rows, counted.columns, counted.whole, counted.layers)
+  claim if counted.whole.has_shape(2, 2) or across is none {
+    flags_the_balance(result, across, counted.whole)
+  }
+
   claim not result.has(:over_budget)
   claim result.has(:pooled_over_budget) == (across?.test.method == :rough_chi_square)
 
   Tabulation { rows, columns, whole, layers, .. } = counted
   var warnings = reversal.reversals(whole, layers)
     .map(found => Warning<Row, Column>.reversed(effect_of(found, rows, columns, whole)))
+  prove warnings.is_empty() or warnings[0] is :reversed(_)
   if across is some(Pooled { odds_ratio, test, .. }) {
     if warnings.is_empty() and points_against(odds_ratio, whole) {
       warnings.push(:reversed_on_balance)
@@ -264,9 +270,12 @@ fn effect_of<Row: Key + Copy, Column: Key + Copy>(
 const rounding_allowance = 1e-9
 
 fn points_against(ratio: OddsRatio, whole: Counts) -> Bool {
-  excess = whole.excess(0, 0)
-  (excess > 0.0 and ratio.estimate < 1.0 - rounding_allowance)
-    or (excess < 0.0 and ratio.estimate > 1.0 + rounding_allowance)
+  claim if whole.has_shape(2, 2) { result == is_across_one(ratio.estimate, whole) }
+
+  proof lean_is_effect(whole)
+  overall = reversal.direction(Comparison { row: 0, other_row: 1, column: 0 }, whole)
+  (overall > 0 and ratio.estimate < 1.0 - rounding_allowance)
+    or (overall < 0 and ratio.estimate > 1.0 + rounding_allowance)
 }
 
 fn layers_of<Stratum: Key + Copy>(

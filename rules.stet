@@ -92,6 +92,40 @@ pub spec fn flags_the_reversals<Row: Key, Column: Key>(
     }
 }
 
+// The pooled odds ratio is on the other side of 1 from the whole table's, by more than rounding.
+spec fn is_across_one(estimate: F64, whole: Counts) -> Bool {
+  (lean(whole) > 0 and estimate < 1.0 - 1e-9) or (lean(whole) < 0 and estimate > 1.0 + 1e-9)
+}
+
+// A reversal on balance has its warning, unless there's already the stronger one.
+pub spec fn flags_the_balance<Row: Key, Column: Key>(
+  warnings: [Warning<Row, Column>],
+  across: Pooled?,
+  whole: Counts,
+) -> Bool {
+  warnings.has(:reversed_on_balance)
+    == (across is some(found)
+      and is_across_one(found.odds_ratio.estimate, whole)
+      and every warning in warnings { warning is not :reversed(_) })
+}
+
+// This is positive if a two-by-two table's odds ratio is above 1, and negative if it's below.
+spec fn lean(counts: Counts) -> Int {
+  counts.count_at(0, 0) * counts.count_at(1, 1) - counts.count_at(0, 1) * counts.count_at(1, 0)
+}
+
+proof fn lean_is_effect(counts: Counts) {
+  claim if counts.has_shape(2, 2) {
+    lean(counts) == reversal.effect(Comparison { row: 0, other_row: 1, column: 0 }, counts)
+  }
+
+  if counts.has_shape(2, 2) {
+    prove every r in 0..2 {
+      counts.row_totals[r] == counts.count_at(r, 0) + counts.count_at(r, 1)
+    }
+  }
+}
+
 spec fn Effect.names(
   self,
   comparison: Comparison,

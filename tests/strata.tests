@@ -27,15 +27,17 @@ test "every interval follows the significance" {
 }
 
 test "Berkeley: two departments agree with the whole table, but on balance it's reversed" {
-  report = by_site([
+  departments: List<List<List<Int>>> = [
     [[512, 313], [89, 19]],
     [[353, 207], [17, 8]],
     [[120, 205], [202, 391]],
     [[138, 279], [131, 244]],
     [[53, 138], [94, 299]],
     [[22, 351], [24, 317]],
-  ])
+  ]
 
+  // Swapping the rows takes the overall odds ratio from above 1 to below it.
+  report = by_site(each(departments, departments.map(rows => rows.reversed())))
   expect report.warnings == [:reversed_on_balance]
   expect report.verdict == :associated and report.pooled?.verdict == :no_evidence
 }
@@ -44,6 +46,13 @@ test "an effect that the strata explain away isn't reversed, but has no pooled e
   report = by_site([[[90, 10], [9, 1]], [[1, 9], [10, 90]]])
   expect report.verdict == :associated and report.warnings.is_empty()
   expect report.pooled?.odds_ratio.estimate == 1.0 and report.pooled?.verdict == :no_evidence
+}
+
+test "a pooled odds ratio that only rounding takes off 1 isn't a reversal" {
+  sites: List<List<List<Int>>> = [[[4, 4], [3, 5]], [[3, 4], [6, 5]]]
+  report = by_site(each(sites, sites.map(rows => rows.reversed())))
+  estimate = report.pooled?.odds_ratio.estimate else panic("the table is two by two")
+  expect estimate != 1.0 and estimate.is_near(1.0, 1e-15) and report.warnings.is_empty()
 }
 
 test "a larger table is checked for reversals, and has no odds ratios" {
