@@ -21,6 +21,10 @@ const merge_tolerance = 1e-11
 // One value for a cell, and the node of the next layer that it leads to.
 data Edge { ln_chance: F64, target: Size }
 
+fn Edge.new(draw: Draw, count: Size, target: Size) -> Edge {
+  Edge { ln_chance: draw.ln_chance(count), target }
+}
+
 // The edges of node n are edges[starts[n]..starts[n + 1]].
 data Layer { starts: List<Size>, edges: List<Edge> }
 
@@ -30,9 +34,18 @@ data Outlook { lowest: F64, highest: F64 }
 // Equally likely partial tables that end at one node. `mass` is the sum of their chances.
 data Paths { ln_chance: F64, mass: F64 }
 
+// Follows the paths along an edge, whose chance is `edge_chance`.
+fn Paths.along(self, edge: Edge, edge_chance: F64) -> Paths {
+  Paths { ln_chance: @ln_chance + edge.ln_chance, mass: @mass * edge_chance }
+}
+
 // Returns the chance, given the margins, of a table that's no more likely than this one.
 pub fn p_value(counts: Counts, steps: Size) -> F64 fails OverBudget {
   require counts.height() >= 2 and counts.width() >= 2
+
+  // Edges and paths are what a hard table has too many of, and each one is paid for.
+  claim if succeeds { Edge.new.calls.size + Paths.along.calls.size <= steps }
+  claim if fails { Edge.new.calls.size + Paths.along.calls.size <= steps }
 
   // The test is the same for the transposed table, and nodes are fewer if there are fewer rows.
   var rows = counts.row_totals.sorted(), columns = counts.column_totals.sorted()
@@ -62,6 +75,8 @@ fn ln_chance(counts: Counts) -> F64 {
 }
 
 fn network(rows: [Size], columns: [Size], edit budget: Budget) -> List<Layer> fails OverBudget {
+  claim Edge.new.calls.size + budget.steps <= old budget.steps
+
   var layers = List<Layer>(), nodes: List<List<Size>> = [copy rows], later = columns.sum()
   for column in 0..columns.size - 1 {
     later -= columns[column]
@@ -80,6 +95,8 @@ data Cell { row: Size, later: Size, is_in_final_pass: Bool }
 
 // Returns the edges that leave `nodes`, and replaces those with the nodes that the edges reach.
 fn expand(edit nodes: List<List<Size>>, cell: Cell, edit budget: Budget) -> Layer fails OverBudget {
+  claim Edge.new.calls.size + budget.steps <= old budget.steps
+
   var layer = Layer { starts: [0], edges: [] }
   var targets = Map<List<Size>, Size>(), next = List<Size>()
   for node in nodes {
@@ -100,7 +117,7 @@ fn expand(edit nodes: List<List<Size>>, cell: Cell, edit budget: Budget) -> Laye
       }
 
       target = targets.get_or_insert(next, targets.size)
-      layer.edges.push(Edge { ln_chance: draw.ln_chance(count), target })
+      layer.edges.push(Edge.new(draw, count, target))
     }
 
     layer.starts.push(layer.edges.size)
@@ -150,6 +167,8 @@ fn outlooks_after(layers: [Layer]) -> List<List<Outlook>> {
 // Adds up the chances of the tables whose chance has a logarithm of at most `limit`. A partial
 // table is only followed while some ways to finish it would count and others wouldn't.
 fn chance_at_most(layers: [Layer], limit: F64, edit budget: Budget) -> F64 fails OverBudget {
+  claim Paths.along.calls.size + budget.steps <= old budget.steps
+
   var chance = 0.0, arrivals: List<List<Paths>> = [[Paths { ln_chance: 0.0, mass: 1.0 }]]
   for at, outlooks in outlooks_after(layers) {
     departures = replace(edit arrivals, List.filled(outlooks.size, List<Paths>()))
@@ -166,12 +185,7 @@ fn chance_at_most(layers: [Layer], limit: F64, edit budget: Budget) -> F64 fails
         edge_chance = edge.ln_chance.exp()
         chance += mass_before[sure] * edge_chance
         for path in paths[sure..sure + open] {
-          longer = Paths {
-            ln_chance: path.ln_chance + edge.ln_chance,
-            mass: path.mass * edge_chance,
-          }
-
-          arrivals[edge.target].push(longer)
+          arrivals[edge.target].push(path.along(edge, edge_chance))
         }
       }
     }

@@ -42,6 +42,23 @@ test "the test gives up when its budget is spent" {
   expect p_value(counts_of(List.filled(30, huge)), plenty) fails OverBudget {}
 }
 
+test "the test gives up on a small network that has too many paths" {
+  counts =
+    counts_of([List<Size>.filled_by(14, c => 1 + c), List<Size>.filled_by(14, c => 1 + c * 5 % 7)])
+  var budget = Budget { steps: 10_000 }
+  expect network(counts.row_totals.sorted(), counts.column_totals.sorted(), edit budget) succeeds
+  expect p_value(counts, 10_000) fails OverBudget {}
+  expect p_value(counts, plenty) succeeds
+}
+
+test "an edge costs a step for each row of the node that it builds, and one in the last layer" {
+  // The three records of the first column go to three rows: 4 ways for the first row, and then
+  // 4 + 3 + 2 + 1 for the second.
+  var budget = Budget { steps: 100 }
+  _ = network([5, 5, 5], [3, 12], edit budget)
+  expect budget.steps == 100 - 4 * 3 - 10
+}
+
 test "it agrees with listing every table" (cells: [[Few; 4]; 4]) {
   (height, width) = each((2, 2), (2, 4), (3, 2), (3, 3), (4, 3))
   counts = corner_of(cells, height, width)

@@ -1,5 +1,6 @@
 // Tests whether two-by-two tables show an association within their strata.
 
+import cost
 import ./association { Options, Test, chi_square_test }
 import ./budget { Budget, OverBudget }
 import ./counts { Counts }
@@ -61,9 +62,15 @@ fn least_on_diagonal(counts: Counts, column: Size) -> Fraction {
 // Returns the chance, given each table's margins, of a total of the first cells that's no more
 // likely than the observed one.
 fn exact_p_value(tables: [Counts], steps: Size) -> F64 fails OverBudget {
+  // The prover's steps are smaller than the budget's, since it counts every pass over a list.
+  claim cost.steps() <= 20 * steps + 100
+
   // Totals are counted from the least that's possible.
   var budget = Budget { steps }, chances: List<F64> = [1.0], observed = 0
   for counts in tables {
+    invariant 1 <= chances.size <= 1 + steps - budget.steps
+    invariant cost.steps() <= 10 * (steps - budget.steps) + 10
+
     draw = Draw {
       marked: counts.row_totals[0],
       unmarked: counts.row_totals[1],

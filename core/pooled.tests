@@ -29,6 +29,13 @@ test "small strata get the exact test, or a rough one over budget" {
   expect rough.method == :rough_chi_square and rough.statistic.to_fixed(3) == "5.657"
 }
 
+test "the exact test pays for each pair of a total so far and a stratum's outcome" {
+  // Three doses are informative, with 4, 5 and 2 outcomes.
+  needed = 4 + 4 * 5 + 8 * 2
+  expect tested(rabbits(), Options { exact_budget: needed }).method == :exact
+  expect tested(rabbits(), Options { exact_budget: needed - 1 }).method == :rough_chi_square
+}
+
 test "a pooled expected count of exactly 5 isn't small, though it's a sum of thirds" {
   triple = counts_of([[1, 0], [0, 2]])
   expect tested(List.filled(15, triple)).method == :chi_square

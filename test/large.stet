@@ -54,6 +54,9 @@ fn main() {
   wide = timed("2 by 50,000", visits(100_000, 2, 50_000, 1))
   check(wide.warnings == [:over_budget], "a wide table exceeds the budget")
 
+  tangled = timed("2 by 60", visits(540, 2, 60, 1))
+  check(tangled.warnings == [:over_budget], "a table with too many paths exceeds the budget")
+
   hard = timed("2 by 30", visits(280, 2, 30, 1))
   check(hard.test?.method == :exact, "a long table of small counts fits the default budget")
 }
