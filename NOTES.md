@@ -17,6 +17,8 @@
 - A record without a stratum is left out of the whole table too. A category that only skipped records have gets no row or column.
 - Two different categories that print alike stay separate, in the order that they were first seen. That's the one exception to rule 5.
 - An exact p-value adds up the outcomes that are no more likely than the observed one. Chances within one part in ten million count as tied.
+- In choosing the cells most responsible, amounts within one part in a billion count as equal. A pooled odds ratio that close to 1 points neither way.
+- `:reversed_on_balance` is left out when there's a `:reversed` warning.
 - The pooled test's expected counts are judged over all the strata together (Mantel and Fleiss's criterion), so many tiny strata can still get the chi-square test. They're added up exactly, and a total that equals `min_expected` isn't small.
 - A stratum with an empty row or column has no odds ratio, and adds nothing to the pooled one.
 - Nothing is added to empty cells. An odds ratio may be 0 or infinite, and then has no interval.

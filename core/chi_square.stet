@@ -28,6 +28,9 @@ pub fn residual(counts: Counts, row: Size, column: Size) -> F64 {
   excess / (counts.expected(row, column) * outside_row * outside_column).sqrt()
 }
 
+// Contributions are rounded, so amounts that differ by less than this fraction count as equal.
+const rounding_allowance = 1e-9
+
 // Returns the row and column of the fewest cells that make up half of the statistic, largest first.
 // Cells that tie with the last of them are included too, since none is more to blame than another.
 pub fn most_responsible(counts: Counts) -> List<(Size, Size)> {
@@ -42,7 +45,7 @@ pub fn most_responsible(counts: Counts) -> List<(Size, Size)> {
   half = statistic(counts) / 2.0
   var chosen = List<(Size, Size)>(), covered = 0.0, previous = F64.infinity()
   for (part, cell) in ranked {
-    if covered >= half and part < previous { break }
+    if not is_clearly_below(covered, half) and is_clearly_below(part, previous) { break }
     chosen.push(cell)
     covered += part
     previous = part
@@ -50,6 +53,8 @@ pub fn most_responsible(counts: Counts) -> List<(Size, Size)> {
 
   chosen
 }
+
+fn is_clearly_below(amount: F64, other: F64) -> Bool { amount < other * (1.0 - rounding_allowance) }
 
 // The chance that a chi-square variable is at least `value`.
 pub fn upper_tail(value: F64, degrees_of_freedom: Size) -> F64 {

@@ -28,6 +28,44 @@ test "cells that are equally responsible are all named" {
   expect most_responsible(counts_of([[9, 1], [1, 9]])).size == 4
 }
 
+test "rounding doesn't split a tie, or add cells to those that make up exactly half" {
+  expect most_responsible(counts_of([[0, 0, 6], [2, 3, 4]])).sorted()
+    == [(0, 0), (0, 1), (0, 2), (1, 1)]
+  expect most_responsible(counts_of([[0, 0, 3], [2, 2, 1]])) == [(0, 2), (1, 2)]
+}
+
+test "the cells most responsible are those that whole numbers give, in every small table" {
+  (height, width, base) = each((2, 3, 5), (3, 3, 3))
+  for digits in 0..base.pow(height * width) {
+    counts = counts_of(List.filled_by(height, r => {
+      List<Size>.filled_by(width, c => digits / base.pow(r * width + c) % base)
+    }))
+
+    if counts.row_totals.has(0) or counts.column_totals.has(0) { continue }
+    expect most_responsible(counts).sorted() == responsible_by_definition(counts)
+  }
+}
+
+// A cell is named if those that contribute more than it does make up less than half.
+fn responsible_by_definition(counts: Counts) -> List<(Size, Size)> {
+  // Multiplying by every margin clears the contributions' denominators.
+  var scale = 1, parts = List<((Size, Size), Int)>()
+  for margin in counts.row_totals + counts.column_totals { scale *= margin }
+  for r, row in counts.row_totals {
+    for c, column in counts.column_totals {
+      excess = counts.cells[r][c] * counts.total - row * column
+      parts.push(((r, c), excess * excess * scale / (row * column)))
+    }
+  }
+
+  sum = parts.sum(((_, part)) => part)
+  parts
+    .filter(
+      ((_, part)) => 2 * parts.sum(((_, other)) => if other > part { other } else { 0 }) < sum
+    )
+    .map(((cell, _)) => cell)
+}
+
 test "no cell is responsible in a table that matches independence" {
   counts = each(counts_of([[1, 2], [3, 6]]), counts_of([[3, 7]]))
   expect statistic(counts) == 0.0 and residual(counts, 0, 1) == 0.0
