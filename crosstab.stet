@@ -176,12 +176,16 @@ pub fn analyze_by_stratum<Record: Any, Row: Key + Copy + Shown, Column: Key + Co
     result.tables(),
   )
   claim flags_the_balance(result.warnings, result.pooled, result.counts)
+  claim if result.is_textbook_paradox() {
+    any warning in result.warnings { warning is :reversed(_) }
+  }
 
   counted = tabulate(records, record => (try row(record), try column(record), try stratum(record)))
   var report = report_on_whole(counted, records.size, options)
   report.pooled = pool(counted.whole, counted.layers, options)
   report.warnings.append(warnings_from_strata(counted, report.pooled))
   report.strata = layers_of(counted.strata, take counted.layers, options)
+  proof textbook_is_paradox(report.counts, report.tables())
   report
 }
 

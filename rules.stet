@@ -92,6 +92,32 @@ pub spec fn flags_the_reversals<Row: Key, Column: Key>(
     }
 }
 
+// The harm that the warnings are for, put without the terms above so that it can't share a slip in
+// them: every stratum's odds ratio is on the other side of 1 from the whole table's.
+pub spec fn Report.is_textbook_paradox(self) -> Bool { all_lean_against(@counts, @tables()) }
+
+spec fn all_lean_against(whole: Counts, layers: [Counts]) -> Bool {
+  whole.has_shape(2, 2)
+    and layers.size > 0
+    and every layer in layers { layer.has_shape(2, 2) and lean(layer) * lean(whole) < 0 }
+}
+
+proof fn textbook_is_paradox(whole: Counts, layers: [Counts]) {
+  spec first = Comparison { row: 0, other_row: 1, column: 0 }
+  claim if all_lean_against(whole, layers) {
+    reversal.is_listed(first, whole) and reversal.is_paradox(first, whole, layers)
+  }
+
+  if all_lean_against(whole, layers) {
+    lean_is_effect(whole)
+    prove every layer in layers { lean(layer) == reversal.effect(first, layer) } by {
+      lean_is_effect(layer)
+    }
+
+    prove lean(layers[0]) * lean(whole) < 0
+  }
+}
+
 // The pooled odds ratio is on the other side of 1 from the whole table's, by more than rounding.
 spec fn is_across_one(estimate: F64, whole: Counts) -> Bool {
   (lean(whole) > 0 and estimate < 1.0 - 1e-9) or (lean(whole) < 0 and estimate > 1.0 + 1e-9)
