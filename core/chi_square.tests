@@ -17,6 +17,12 @@ test "the tail agrees with mpmath's incomplete gamma function" {
   expect agree(upper_tail(value, degrees), tail)
 }
 
+test "rounding never takes the tail past 1" {
+  for degrees in 1..200 {
+    expect upper_tail(0.5, degrees) <= 1.0 and upper_tail(7.0, degrees) <= 1.0
+  }
+}
+
 test "party and gender, from Agresti's Introduction to Categorical Data Analysis" {
   counts = counts_of([[762, 327, 468], [484, 239, 477]])
   expect statistic(counts).to_fixed(3) == "30.070"
@@ -32,6 +38,11 @@ test "rounding doesn't split a tie, or add cells to those that make up exactly h
   expect most_responsible(counts_of([[0, 0, 6], [2, 3, 4]])).sorted()
     == [(0, 0), (0, 1), (0, 2), (1, 1)]
   expect most_responsible(counts_of([[0, 0, 3], [2, 2, 1]])) == [(0, 2), (1, 2)]
+}
+
+test "cells that differ by one part in a million don't tie" {
+  n = 1_000_000
+  expect most_responsible(counts_of([[n, 0], [0, n + 1]])) == [(0, 0), (0, 1), (1, 0)]
 }
 
 test "the cells most responsible are those that whole numbers give, in every small table" {

@@ -29,6 +29,20 @@ test "a tie is found among a trillion records" {
   expect agree(p_value(counts_of([[half - 3, 3], [half - 1, 1]]), plenty), 0.625)
 }
 
+test "chances tie if they're within one part in ten million, and not otherwise" {
+  // The opposite table is more likely than this one by 4 times `extra` parts in a billion.
+  n = 1_000_000_000
+  (extra, reference) = each((20, "0.1250"), (30, "0.0625"))
+  expect p_value(counts_of([[n - 4, 4], [n + extra, 0]]), plenty).to_fixed(4) == reference
+}
+
+// The reference comes from listing the tables, with exact fractions.
+test "paths that are almost equally likely are kept apart" {
+  n = 10_000_000
+  counts = counts_of([[2, 0, 1, 1], [n - 2, n + 3, n + 8, n + 20]])
+  expect agree(p_value(counts, plenty), 0.6249996484380588)
+}
+
 test "a tiny p-value keeps its digits" {
   // This is 2 divided by the number of ways to choose 100 from 200.
   expect agree(p_value(counts_of([[100, 0], [0, 100]]), plenty), 2.0 / 9.054851465610328e58)

@@ -3,6 +3,7 @@ import ./helpers { Few, agree, berkeley, corner_of, counts_of }
 test "the normal spread matches its tables" {
   expect agree(normal_spread(0.05), 1.959963984540054)
   expect agree(normal_spread(0.001), 3.290526731491895)
+  expect agree(normal_spread(1e-20), 9.33604484923406)
 }
 
 test "one table gets the plain odds ratio and Woolf's interval" {
