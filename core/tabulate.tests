@@ -24,6 +24,11 @@ test "numbers are sorted by value, and before words" {
   expect in_printed_order(labels) == ["-1.5", "09", "9", "10", "", "a", "b"]
 }
 
+test "categories that differ only in case have one order, however they arrive" {
+  labels: List<Text> = ["a", "A"]
+  expect in_printed_order(each(labels, labels.reversed())) == ["A", "a"]
+}
+
 test "the order of the records doesn't matter" (visits: List<Visit?>) {
   expect count_visits(visits) == count_visits(visits.reversed())
 }

@@ -82,3 +82,36 @@ test "swapping rows and columns leaves the p-value, which is between 0 and 1" {
       and other.p_value.is_near(test.p_value, 1e-12)
   }
 }
+
+test "every cell has the textbook's numbers, and they add up to the statistic" {
+  var rng = random.new(4)
+  for _ in 0..100 {
+    answers = drawn_answers(edit rng)
+    report = report_of(answers)
+    test = report.test else continue
+    var statistic = 0.0
+    for group in report.rows {
+      in_row = F64(answers.count(one => one.group == group)) / F64(answers.size)
+      for choice in report.columns {
+        in_column = share(answers, choice)
+        observed = answers.count(one => one.group == group and one.choice == choice)
+        expected = F64(answers.size) * in_row * in_column
+        excess = F64(observed) - expected
+        cell = report.cell(group, choice) else panic("the report lists this row and column")
+        expect cell.row == group and cell.column == choice and cell.observed == observed
+        expect cell.expected.is_near(expected, 1e-9)
+        expect cell.residual.is_near(
+          excess / (expected * (1.0 - in_row) * (1.0 - in_column)).sqrt(),
+          1e-9,
+        )
+        expect cell.contribution.is_near(excess * excess / expected, 1e-9)
+        statistic += cell.contribution
+      }
+    }
+
+    expect test.statistic.is_near(statistic, 1e-9)
+    expect report.most_responsible.all(cell => report.cell(cell.row, cell.column) == cell)
+    expect report.most_responsible.sum(cell => cell.contribution) >= statistic / 2.0 - 1e-9
+    expect report.cell(report.rows[0], 9) is none and report.cell(9, report.columns[0]) is none
+  }
+}

@@ -1,4 +1,4 @@
-import crosstab { Options, Warning }
+import crosstab { Effect, Options, Warning }
 import ./samples { by_site, whole }
 
 test "an association is printed with the cells most responsible" {
@@ -49,4 +49,25 @@ test "the warnings about the pooled result say what's wrong" {
     "the exact test within strata exceeded"
   )
   expect "{Warning<Int, Int>.reversed_on_balance}".ends_with("points against the overall one")
+}
+
+test "every warning is printed" {
+  printed = "{by_site([[[1, 0], [3, 1]], [[1, 3], [0, 1]]], Options { exact_budget: 0 })}"
+  expect printed.count("\nWarning: ") == 3
+}
+
+test "an effect says which way it goes, and against what" {
+  effect = Effect<Int, Int> { row: 1, other_row: none, column: 2, is_more_often: false }
+  expect "{effect}" == "2 is less common for 1 than for the rest"
+}
+
+test "the verdict within strata is printed apart from the whole table's" {
+  printed = "{by_site([[[90, 10], [9, 1]], [[1, 9], [10, 90]]])}"
+  expect printed.contains("\nVerdict: associated (")
+  expect printed.contains("\nWithin strata: no evidence of an association (")
+}
+
+test "a p-value is printed in full down to 0.0001" {
+  expect "{whole([[8, 0], [0, 8]])}".contains("(exact test, p = 0.000155)")
+  expect "{whole([[9, 0], [0, 9]])}".contains("(exact test, p < 0.0001)")
 }
