@@ -36,11 +36,16 @@ test "chances tie if they're within one part in ten million, and not otherwise" 
   expect p_value(counts_of([[n - 4, 4], [n + extra, 0]]), plenty).to_fixed(4) == reference
 }
 
-// The reference comes from listing the tables, with exact fractions.
+// The references come from listing the tables, with exact fractions.
 test "paths that are almost equally likely are kept apart" {
   n = 10_000_000
-  counts = counts_of([[2, 0, 1, 1], [n - 2, n + 3, n + 8, n + 20]])
-  expect agree(p_value(counts, plenty), 0.6249996484380588)
+  (counts, reference) = each(
+    (counts_of([[2, 0, 1, 1], [n - 2, n + 3, n + 8, n + 20]]), 0.6249996484380588),
+    (counts_of([[2, 1, 1, 0], [n - 2, n + 2, n + 8, n + 21]]), 0.39062486171928223),
+    (counts_of([[1, 0, 0, 3], [n - 1, n + 3, n + 9, n + 18]]), 0.17187485703154967),
+  )
+
+  expect agree(p_value(counts, plenty), reference)
 }
 
 test "a tiny p-value keeps its digits" {
