@@ -12,6 +12,8 @@
 4. A p-value or an odds ratio is the one that the textbook method gives, and is never NaN.
 5. The answer doesn't depend on the order of my records.
 6. An exact test stops when its budget is spent, however hard the table is.
+7. Each row, column and stratum is listed once, and has a record.
+8. Every verdict follows from its own p-value, and every verdict and interval uses my significance level.
 
 ## Other rules
 - A record without a stratum is left out of the whole table too. A category that only skipped records have gets no row or column.

@@ -69,13 +69,23 @@ Both functions take options last, as in `crosstab.Options { significance: 0.01 }
 Counting takes one pass, at millions of records a second. Memory grows with rows × columns × strata, and the search for reversals with the square of the rows, so don't use an id as a row.
 
 ## What's proved
-- Each cell holds exactly the number of records with its categories. The cells add up to the margins and to the number of records used, the strata add up to the whole table, and the records used and skipped add up to all of them.
-- Every table with two rows and two columns gets a test. If an expected count is small, the test is exact, or else the exact test ran out of budget and there's a warning.
-- Every effect that some stratum points against, and none with, gets a `:reversed` warning that names it or its mirror image, and no other effect does.
+- **Counts.** Each cell holds exactly the number of records with its categories. The cells add up to the margins and to the number of records used, the strata add up to the whole table, and the records used and skipped add up to all of them.
+- **Categories.** Each row, column and stratum is listed once, and has a record.
+- **The choice of test.** A table gets a test just if it has two rows and two columns. The method is `:chi_square` just if no expected count is below `min_expected`. Otherwise the p-value is the exact test's, or else that test gives up on your budget and the method is `:rough_chi_square`. There's an `:over_budget` warning in that case, and in no other.
+- **The pooled test.** A two-by-two table gets one just if some stratum has both rows and both columns. The same rule holds for it and `:pooled_over_budget`, with expected counts judged by Mantel and Fleiss's criterion in exact fractions.
+- **Verdicts.** The whole table's verdict and the pooled one are each `:associated` just if their own p-value is at or below `significance`.
+- **Odds ratios.** The whole table's, each stratum's and the pooled one are each worked out from their own tables, with your `significance`.
+- **Reversals.** Every effect that some stratum points against, and none with, gets a `:reversed` warning that names it or its mirror image, and no other effect does. `:reversed_on_balance` is given just if there's no such warning, and the reported pooled ratio is on the other side of 1 from the whole table's, by more than one part in a billion.
+- **The budget.** Fisher's test makes no more edges and paths, which are the partial tables that it stores, than its budget has steps. The pooled exact test's work is at most a fixed multiple of its budget, plus a constant.
 
-The proofs cover calls that return, and are checked with Ints as the records and categories.
+The proofs cover calls that return. They're checked with Ints as the records and categories, for any functions that you pass. They say which calculation each p-value and odds ratio comes from, and stop at its floating-point arithmetic. Nor do they show that an exact test only gives up when it has to.
 
 ## What's only tested
-- P-values, residuals and odds ratios, against published examples and high-precision values. Fisher's test is also compared with listing every table.
-- The pooled test's choice of method, its warning, and `:reversed_on_balance`.
-- That the order of the records doesn't matter, that an exact test stops at its budget, and how a report prints.
+- The values of p-values, statistics, residuals, odds ratios and intervals, against published examples and high-precision values. Both exact tests are also compared with listing every table.
+- That no number in a report is NaN.
+- The cells most responsible, against whole-number arithmetic on every small table, and what `report.cell` returns.
+- That an exact test finishes when its budget is enough. For Fisher's test, that its other work, such as sorting paths, doesn't keep it running on a hard table.
+- The order of the categories, that the order of the records doesn't matter, and how a report prints.
+
+## What's checked at run time
+It isn't proved that a call never panics. Indexes and integer arithmetic that the compiler couldn't prove safe are checked as they run, so a slip there would panic and not give a wrong count.
