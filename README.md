@@ -88,4 +88,4 @@ The proofs cover calls that return. They're checked with Ints as the records and
 - The order of the categories, that the order of the records doesn't matter, and how a report prints.
 
 ## What's checked at run time
-It isn't proved that a call never panics. Indexes and integer arithmetic that the compiler couldn't prove safe are checked as they run, so a slip there would panic and not give a wrong count.
+It isn't proved that a call never panics. Indexes and integer arithmetic that the compiler couldn't prove safe are checked as they run, so nothing overflows silently.

@@ -124,6 +124,7 @@ pub fn analyze<Record: Any, Row: Key + Copy + Shown, Column: Key + Copy + Shown>
     }
   } by {
     if counted.strata.size == 0 {
+      // Every record was skipped, so every count is 0.
       prove every record in records { row(record) is none or column(record) is none }
     } else {
       prove counted.whole.count_at(r, c) == counted.layers[0].count_at(r, c)

@@ -110,6 +110,8 @@ proof fn textbook_is_paradox(whole: Counts, layers: [Counts]) {
 
   if all_lean_against(whole, layers) {
     lean_is_effect(whole)
+
+    // In each stratum too, the first comparison's effect is the odds ratio's direction.
     prove every layer in layers { lean(layer) == reversal.effect(first, layer) } by {
       lean_is_effect(layer)
     }
