@@ -1,6 +1,5 @@
 // Tests whether two-by-two tables show an association within their strata.
 
-import cost
 import ./association { Options, Test, chi_square_test }
 import ./budget { Budget, OverBudget }
 import ./counts { Counts }
@@ -62,14 +61,14 @@ fn least_on_diagonal(counts: Counts, column: Size) -> Fraction {
 // Returns the chance, given each table's margins, of a total of the first cells that's no more
 // likely than the observed one.
 fn exact_p_value(tables: [Counts], steps: Size) -> F64 fails OverBudget {
-  // The prover's steps are smaller than the budget's, since it counts every pass over a list.
-  claim cost.steps() <= 20 * steps + 100
+  // Each pairing of a total so far with a table's outcome is paid for.
+  claim if succeeds { chance_of_both.calls.size <= steps }
+  claim if fails { chance_of_both.calls.size <= steps }
 
   // Totals are counted from the least that's possible.
   var budget = Budget { steps }, chances: List<F64> = [1.0], observed = 0
   for counts in tables {
-    invariant 1 <= chances.size <= 1 + steps - budget.steps
-    invariant cost.steps() <= 10 * (steps - budget.steps) + 10
+    invariant chance_of_both.calls.size + budget.steps <= steps
 
     draw = Draw {
       marked: counts.row_totals[0],
@@ -80,9 +79,14 @@ fn exact_p_value(tables: [Counts], steps: Size) -> F64 fails OverBudget {
     span = draw.most() - draw.fewest()
     budget.spend(i128(chances.size) * (span + 1))
     var combined = List.filled(chances.size + span, 0.0)
-    for extra in 0..=span {
+    for extra in 0..span + 1 {
+      invariant chance_of_both.calls.size + chances.size * (span + 1 - extra) + budget.steps
+        <= steps
+
       extra_chance = draw.ln_chance(draw.fewest() + extra).exp()
-      for total, chance in chances { combined[total + extra] += chance * extra_chance }
+      for total, chance in chances {
+        combined[total + extra] += chance_of_both(chance, extra_chance)
+      }
     }
 
     chances = combined
@@ -94,6 +98,9 @@ fn exact_p_value(tables: [Counts], steps: Size) -> F64 fails OverBudget {
   // Rounding can take the sum just past 1.
   min(chances.filter(chance => chance <= limit).sum(), 1.0)
 }
+
+// Strata are independent of each other.
+fn chance_of_both(first: F64, second: F64) -> F64 { first * second }
 
 // The strata that have a record in each row and column.
 pub spec fn informative(layers: [Counts]) -> [Counts] {
