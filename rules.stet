@@ -112,9 +112,7 @@ proof fn textbook_is_paradox(whole: Counts, layers: [Counts]) {
     lean_is_effect(whole)
 
     // In each stratum too, the first comparison's effect is the odds ratio's direction.
-    prove every layer in layers { lean(layer) == reversal.effect(first, layer) } by {
-      lean_is_effect(layer)
-    }
+    prove every layer in layers { lean(layer) == reversal.effect(first, layer) }
 
     prove lean(layers[0]) * lean(whole) < 0
   }
