@@ -105,3 +105,11 @@ test "a record without a stratum is left out of the whole table too" {
   )
   expect report.skipped == 1 and report.counts.cells == [[1, 0], [1, 1]]
 }
+
+// The reference was worked out with exact fractions. Chi-square would give 0.013.
+test "two strata that each expect 0.08 of a record in some cell get the exact test" {
+  report = by_site([[[1, 4], [4, 291]], [[5, 0], [290, 5]]])
+  expect report.pooled?.test.method == :exact
+  expect report.pooled?.test.p_value.to_fixed(6) == "0.149434"
+  expect report.pooled?.verdict == :no_evidence
+}
