@@ -1,3 +1,4 @@
+import random
 import ./fisher
 import ./helpers { Few, agree, berkeley, corner_of, counts_of }
 
@@ -52,6 +53,37 @@ test "a small expected count calls for the exact test, whichever cell it's in" {
 
   expect tested(List.filled(4, counts)).method == :exact
   expect tested(List.filled(5, counts)).method == :chi_square
+}
+
+// The floor is the least variance that one table can have if none of its expected counts is small.
+test "chi-square is never trusted with a total that hardly varies, however the strata lean" {
+  var rng = random.new(1), trusted = 0
+  for _ in 0..2_000 {
+    tables = List.filled_by(1 + rng.below(4), _ => lopsided_table(edit rng))
+    min_expected = 1 + rng.below(8)
+    if test_strata(tables, Options { min_expected })?.method != :chi_square { continue }
+    expect tables.sum(counts => first_cell_variance(counts)) >= F64(min_expected) / 4.0
+    trusted += 1
+  }
+
+  expect trusted >= 200
+}
+
+fn lopsided_table(edit rng: random.Rng) -> Counts {
+  counts_of(List.filled_by(2, _ => {
+    List<Size>.filled_by(2, _ => rng.below(if rng.below(4) == 0 { 500 } else { 8 }))
+  }))
+}
+
+fn first_cell_variance(counts: Counts) -> F64 {
+  [marked, unmarked] = counts.row_totals else panic("the table has two rows")
+  draw = Draw { marked, unmarked, drawn: counts.column_totals[0] }
+  var variance = 0.0
+  for hits in draw.fewest()..=draw.most() {
+    variance += draw.ln_chance(hits).exp() * (F64(hits) - counts.expected(0, 0)).powi(2)
+  }
+
+  variance
 }
 
 test "the caller chooses what counts as small within strata" {
