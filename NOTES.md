@@ -21,7 +21,7 @@
 - An exact p-value adds up the outcomes that are no more likely than the observed one. Chances within one part in ten million count as tied.
 - In choosing the cells most responsible, amounts within one part in a billion count as equal. A pooled odds ratio that close to 1 points neither way.
 - `:reversed_on_balance` is left out when there's a `:reversed` warning.
-- The pooled test's expected counts are judged over all the strata together (Mantel and Fleiss's criterion), so many tiny strata can still get the chi-square test. They're added up exactly, and a total that equals `min_expected` isn't small.
+- The pooled test adds up each stratum's smallest expected count, so many tiny strata can still get the chi-square test. A total that equals `min_expected` isn't small. This is stricter than Mantel and Fleiss's criterion.
 - A stratum with an empty row or column has no odds ratio, and adds nothing to the pooled one.
 - Nothing is added to empty cells. An odds ratio may be 0 or infinite, and then has no interval.
 - A printed report lists the cells most responsible only if the verdict is `:associated`.

@@ -32,30 +32,25 @@ pub fn test_strata(layers: [Counts], options: Options) -> Test? {
   Test { ..approximate, method: :exact, p_value }
 }
 
-// Mantel and Fleiss's criterion, of how much room the first cells' total has to vary. For one table
-// that's its smallest expected count. Many small strata, such as matched pairs, can add up to
-// enough.
+// Adds up each table's smallest expected count, so many small strata, such as matched pairs, can be
+// enough. Mantel and Fleiss's usual criterion is too lax, since it passes two tables whose tiny
+// expected counts are on different diagonals.
 fn has_room_to_vary(tables: [Counts], min_expected: Size) -> Bool {
   proved require every counts in tables { counts.has_shape(2, 2) and counts.has_no_empty_margin() }
-  claim result == meets_mantel_fleiss(tables, min_expected)
+  claim result == together_expect(tables, min_expected)
 
-  below = tables.map(counts => least_on_diagonal(counts, 0))
-  above = tables.map(counts => least_on_diagonal(counts, 1))
-  prove below == tables.map(counts => above_lowest(counts))
-  prove above == tables.map(counts => below_highest(counts))
-  add_up_to_at_least(below, min_expected) and add_up_to_at_least(above, min_expected)
+  smallest = tables.map(counts => smallest_expected(counts))
+  prove smallest == tables.map(counts => least_of_four_cells(counts))
+  add_up_to_at_least(smallest, min_expected)
 }
 
-// The smaller expected count on the diagonal that starts in this column of the first row.
-fn least_on_diagonal(counts: Counts, column: Size) -> Fraction {
-  proved require counts.has_shape(2, 2) and counts.has_no_empty_margin() and column < 2
-  claim result == if column == 0 { above_lowest(counts) } else { below_highest(counts) }
+fn smallest_expected(counts: Counts) -> Fraction {
+  proved require counts.has_shape(2, 2) and counts.has_no_empty_margin()
+  claim result == least_of_four_cells(counts)
 
-  prove counts.total == counts.row_totals[0] + counts.row_totals[1]
-  prove counts.total == counts.column_totals[0] + counts.column_totals[1]
-  upper = i128(counts.row_totals[0]) * counts.column_totals[column]
-  lower = i128(counts.row_totals[1]) * counts.column_totals[1 - column]
-  Fraction { top: min(upper, lower), bottom: counts.total }
+  row = min(counts.row_totals[0], counts.row_totals[1])
+  column = min(counts.column_totals[0], counts.column_totals[1])
+  Fraction { top: i128(row) * column, bottom: counts.total }
 }
 
 // Returns the chance, given each table's margins, of a total of the first cells that's no more
@@ -111,7 +106,7 @@ pub spec fn informative(layers: [Counts]) -> [Counts] {
 // else it's marked as rough and the exact test exceeds its budget.
 pub spec fn suits_strata(test: Test, layers: [Counts], options: Options) -> Bool {
   tables = informative(layers)
-  (test.method == :chi_square) == meets_mantel_fleiss(tables, options.min_expected)
+  (test.method == :chi_square) == together_expect(tables, options.min_expected)
     and test.degrees_of_freedom == 1
     and match test.method {
       :exact =>
@@ -122,26 +117,18 @@ pub spec fn suits_strata(test: Test, layers: [Counts], options: Options) -> Bool
     }
 }
 
-// As the 1980 paper puts it, the expected total of the first cells is at least `minimum` away from
-// both the lowest and the highest total that the margins allow.
-spec fn meets_mantel_fleiss(tables: [Counts], minimum: Int) -> Bool {
+// The tables' smallest expected counts add up to at least `minimum`.
+spec fn together_expect(tables: [Counts], minimum: Int) -> Bool {
   require every counts in tables { counts.has_shape(2, 2) and counts.has_no_empty_margin() }
 
-  sum_of(tables.map(counts => above_lowest(counts))).is_at_least(minimum)
-    and sum_of(tables.map(counts => below_highest(counts))).is_at_least(minimum)
+  sum_of(tables.map(counts => least_of_four_cells(counts))).is_at_least(minimum)
 }
 
-spec fn above_lowest(counts: Counts) -> Fraction {
+spec fn least_of_four_cells(counts: Counts) -> Fraction {
   require counts.has_shape(2, 2) and counts.has_no_empty_margin()
 
-  (row, column) = (counts.row_totals[0], counts.column_totals[0])
-  lowest = max(0, row + column - counts.total)
-  Fraction { top: row * column - lowest * counts.total, bottom: counts.total }
-}
-
-spec fn below_highest(counts: Counts) -> Fraction {
-  require counts.has_shape(2, 2) and counts.has_no_empty_margin()
-
-  (row, column) = (counts.row_totals[0], counts.column_totals[0])
-  Fraction { top: min(row, column) * counts.total - row * column, bottom: counts.total }
+  (upper, lower) = (counts.row_totals[0], counts.row_totals[1])
+  (left, right) = (counts.column_totals[0], counts.column_totals[1])
+  top = min(min(upper * left, upper * right), min(lower * left, lower * right))
+  Fraction { top, bottom: counts.total }
 }
