@@ -57,3 +57,7 @@ test "only a two-by-two table has an odds ratio, whose interval follows the sign
   strict = whole([[10, 20], [5, 40]], Options { significance: 0.01 })
   expect strict.odds_ratio?.interval?.low.to_fixed(3) == "0.826"
 }
+
+test "a p-value of exactly 1 in 20 shows an association at 0.05" {
+  expect whole([[1, 0], [0, 19]]).verdict == :associated
+}
