@@ -32,3 +32,7 @@ pub fn berkeley() -> List<Counts> {
     counts_of([[22, 351], [24, 317]]),
   ]
 }
+
+pub fn choose(size: Int, chosen: Int) -> Int {
+  if chosen == 0 { 1 } else { choose(size - 1, chosen - 1) * size / chosen }
+}

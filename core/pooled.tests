@@ -1,6 +1,6 @@
 import random
 import ./fisher
-import ./helpers { Few, agree, berkeley, corner_of, counts_of }
+import ./helpers { Few, agree, berkeley, choose, corner_of, counts_of }
 
 fn tested(layers: [Counts], options: Options = Options {}) -> Test {
   test_strata(layers, options) else panic("some stratum has no empty margin")
@@ -140,8 +140,4 @@ fn ways_to_reach(tables: [Counts], total: Int) -> Int {
   }
 
   ways
-}
-
-fn choose(size: Int, chosen: Int) -> Int {
-  if chosen == 0 { 1 } else { choose(size - 1, chosen - 1) * size / chosen }
 }

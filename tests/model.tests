@@ -1,8 +1,9 @@
 // Compares whole reports with slow answers that are worked out straight from the records.
 
-import crosstab { Report }
+import crosstab { Options, Report }
 import random
-import ./samples { Answer, answers_of }
+import ../core/helpers { choose }
+import ./samples { Answer, answers_of, by_site }
 
 // Makes lopsided tables, in which reversals, ties and empty rows are all common.
 fn drawn_answers(edit rng: random.Rng) -> List<Answer> {
@@ -113,5 +114,18 @@ test "every cell has the textbook's numbers, and they add up to the statistic" {
     expect report.most_responsible.all(cell => report.cell(cell.row, cell.column) == cell)
     expect report.most_responsible.sum(cell => cell.contribution) >= statistic / 2.0 - 1e-9
     expect report.cell(report.rows[0], 9) is none and report.cell(9, report.columns[0]) is none
+  }
+}
+
+test "both verdicts turn at the true p-value, in every small two-by-two table" {
+  for digits in 0..6.pow(4) {
+    (a, b, c, d) = (digits % 6, digits / 6 % 6, digits / 36 % 6, digits / 216)
+    ways = List.filled_by(a + c + 1, first => choose(a + b, first) * choose(c + d, a + c - first))
+    p_value = F64(ways.filter(count => count <= ways[a]).sum()) / F64(ways.sum())
+    if p_value == 1.0 { continue }
+    at = by_site([[[a, b], [c, d]]], Options { significance: p_value })
+    expect at.verdict == :associated and at.pooled?.verdict == :associated
+    below = by_site([[[a, b], [c, d]]], Options { significance: p_value * (1.0 - 1e-8) })
+    expect below.verdict == :no_evidence and below.pooled?.verdict == :no_evidence
   }
 }
