@@ -73,7 +73,7 @@ Counting takes one pass, at millions of records a second. Memory grows with rows
 - **Categories.** Each row, column and stratum is listed once, and has a record.
 - **The choice of test.** A table gets a test just if it has two rows and two columns. The method is `:chi_square` just if no expected count is below `min_expected`. Otherwise the p-value is the exact test's, or else that test gives up on your budget and the method is `:rough_chi_square`. There's an `:over_budget` warning in that case, and in no other.
 - **The pooled test.** A two-by-two table gets one just if some stratum has both rows and both columns. The same rule holds for it and `:pooled_over_budget`, but what's compared with `min_expected` is the exact sum of each stratum's smallest expected count.
-- **Verdicts.** The whole table's verdict and the pooled one are each `:associated` just if their own p-value is at or below `significance`.
+- **Verdicts.** The whole table's verdict and the pooled one are each `:associated` just if their own p-value is at or below `significance`, with one part in a billion allowed for rounding.
 - **Odds ratios.** The whole table's, each stratum's and the pooled one are each worked out from their own tables, with your `significance`.
 - **Reversals.** Every effect that some stratum points against, and none with, gets a `:reversed` warning that names it or its mirror image, and no other effect does. `:reversed_on_balance` is given just if there's no such warning, and the reported pooled ratio is on the other side of 1 from the whole table's, by more than one part in a billion.
 - **The budget.** Fisher's test makes no more edges and paths, which are the partial tables that it stores, than its budget has steps. The pooled exact test multiplies no more pairs of chances than that.

@@ -31,11 +31,13 @@ pub spec fn Report.pooled_heeds_small_counts(self, options: Options) -> Bool {
     and (across.test.method == :rough_chi_square) == @warnings.has(:pooled_over_budget)
 }
 
-// A verdict of association needs a p-value that's at or below the significance level.
+// A verdict of association needs a p-value that's at or below the significance level, give or take
+// rounding.
 pub spec fn follows_from(verdict: Verdict, test: Test?, significance: F64) -> Bool {
+  limit = significance * (1.0 + 1e-9)
   match verdict {
-    :associated => test is some(found) and found.p_value <= significance
-    :no_evidence => test is some(found) and not (found.p_value <= significance)
+    :associated => test is some(found) and found.p_value <= limit
+    :no_evidence => test is some(found) and not (found.p_value <= limit)
     :untestable => test is none
   }
 }

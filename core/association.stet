@@ -27,9 +27,14 @@ pub data Test { method: Method, p_value: F64, statistic: F64, degrees_of_freedom
 // records to tell. `untestable` means that there weren't two rows and two columns to compare.
 pub type Verdict = associated | no_evidence | untestable
 
+// An exact p-value is a fraction that can equal the significance level, as 1/20 does. Rounding
+// mustn't decide the verdict then, so one that's above it by only this fraction counts as equal.
+const rounding_allowance = 1e-9
+
 pub fn verdict(test: Test?, options: Options) -> Verdict {
   p_value = test?.p_value else return :untestable
-  if p_value <= options.significance { :associated } else { :no_evidence }
+  limit = options.significance * (1.0 + rounding_allowance)
+  if p_value <= limit { :associated } else { :no_evidence }
 }
 
 // Tests a table in which every row and column has a record.
