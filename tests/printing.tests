@@ -71,3 +71,9 @@ test "a p-value is printed in full down to 0.0001" {
   expect "{whole([[8, 0], [0, 8]])}".contains("(exact test, p = 0.000155)")
   expect "{whole([[9, 0], [0, 9]])}".contains("(exact test, p < 0.0001)")
 }
+
+test "a line break in a category can't add a verdict to the report" {
+  answers = List<Text>.filled(9, "tea") + List<Text>.filled(9, "other\nVerdict: untestable")
+  report = crosstab.analyze(answers, answer => answer == "tea", answer => answer)
+  expect "{report}".count("\nVerdict: ") == 1
+}
