@@ -1,5 +1,5 @@
 import crosstab { Effect, Options, Warning }
-import ./samples { by_site, whole }
+import ./samples { answers_of, by_site, whole }
 
 test "an association is printed with the cells most responsible" {
   expect "{whole([[762, 327, 468], [484, 239, 477]])}" == """
@@ -76,4 +76,21 @@ test "a line break in a category can't add a verdict to the report" {
   answers = List<Text>.filled(9, "tea") + List<Text>.filled(9, "other\nVerdict: untestable")
   report = crosstab.analyze(answers, answer => answer == "tea", answer => answer)
   expect "{report}".count("\nVerdict: ") == 1
+}
+
+test "no category can break a line or reach the terminal, wherever it's printed" (drawn: Text) {
+  // This study has an association and a reversal, so every kind of line names a category.
+  sites: List<List<List<Int>>> = [[[19, 1], [80, 20]], [[20, 80], [1, 19]]]
+  suffix = drawn + each("", "\n", "\r", "\u{1b}[2J", "\u{2028}", "\u{202e}")
+  report = crosstab.analyze_by_stratum(
+    answers_of(sites),
+    one => "group {one.group}{suffix}",
+    one => "choice {one.choice}{suffix}",
+    one => "site {one.site}{suffix}",
+  )
+
+  expect report.verdict == :associated and report.warnings is [:reversed(_)]
+  expect "{report}".count("\n") == "{by_site(sites)}".count("\n")
+  expect "{report}".char_list().all(char => char == '\n' or not char.is_unsafe_to_print())
+  expect "{report.warnings[0]}".char_list().all(char => not char.is_unsafe_to_print())
 }
