@@ -25,3 +25,4 @@
 - A stratum with an empty row or column has no odds ratio, and adds nothing to the pooled one.
 - Nothing is added to empty cells. An odds ratio may be 0 or infinite, and then has no interval.
 - A printed report lists the cells most responsible only if the verdict is `:associated`.
+- A printed report or warning shows each control character in a category, such as a line break, as U+FFFD. The report's fields keep the category as it is.

@@ -6,7 +6,7 @@ import unicode
 
 Report<Row: Key + Copy + Shown, Column: Key + Copy + Shown, Stratum: Key + Shown> is Shown {
   fn text(self) -> Text {
-    var lines: List<Text> = [@table_text()]
+    var lines = List<Text>()
     if @skipped > 0 {
       lines.push("Skipped {@skipped.with_noun("record", "records")} that lacked a category.")
     }
@@ -38,7 +38,7 @@ Report<Row: Key + Copy + Shown, Column: Key + Copy + Shown, Stratum: Key + Shown
       lines.push("Within strata: {verdict_text(across.verdict, across.test)}")
     }
 
-    lines.join("\n")
+    @table_text() + "\n" + lines.map(line => printable(line)).join("\n")
   }
 }
 
@@ -57,9 +57,13 @@ Warning<Row: Key + Shown, Column: Key + Shown> is Shown {
 Effect<Row: Key + Shown, Column: Key + Shown> is Shown {
   fn text(self) -> Text {
     other = if @other_row is some(row) { "{row}" } else { "the rest" }
-    "{@column} is {if @is_more_often { "more" } else { "less" }} common for {@row} than for {other}"
+    degree = if @is_more_often { "more" } else { "less" }
+    printable("{@column} is {degree} common for {@row} than for {other}")
   }
 }
+
+// A category may be anyone's text. This replaces its control characters just as the table does.
+fn printable(line: Str) -> Text { unicode.format_table([[line]], []).trim_suffix("\n") }
 
 fn Report.table_text<Row: Key + Shown, Column: Key + Shown, Stratum: Key>(self) -> Text {
   var lines = [table_line("", @columns, "total")].list()
