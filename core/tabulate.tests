@@ -32,3 +32,8 @@ test "categories that differ only in case have one order, however they arrive" {
 test "the order of the records doesn't matter" (visits: List<Visit?>) {
   expect count_visits(visits) == count_visits(visits.reversed())
 }
+
+test "numbers that are the same as floats are still sorted by value" {
+  labels: List<Int> = [9_999_999_999_999_999, 10_000_000_000_000_000]
+  expect in_printed_order(labels) == labels
+}
