@@ -37,3 +37,15 @@ test "numbers that are the same as floats are still sorted by value" {
   labels: List<Int> = [9_999_999_999_999_999, 10_000_000_000_000_000]
   expect in_printed_order(labels) == labels
 }
+
+type Money = Decimal(2)
+
+test "neighboring numbers of any size and sign are in order" {
+  middle = each(-1, 1) * 10.pow(each(0..=18))
+  numbers = List.filled_by(5, at => middle + at - 2)
+  expect in_printed_order(numbers.reversed()) == numbers
+  amounts = numbers.map(number => Money.units(number))
+  expect in_printed_order(amounts.reversed()) == amounts
+  wide = numbers.map(number => i128(middle) * middle.abs() + number)
+  expect in_printed_order(wide.reversed()) == wide
+}
