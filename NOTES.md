@@ -26,3 +26,4 @@
 - Nothing is added to empty cells. An odds ratio may be 0 or infinite, and then has no interval.
 - A printed report lists the cells most responsible only if the verdict is `:associated`.
 - A printed report or warning shows each control character in a category, such as a line break, as U+FFFD. The report's fields keep the category as it is.
+- A text that spells a number is sorted as that number, to at least 15 digits.

@@ -157,6 +157,10 @@ fn in_printed_order<Label: Key + Copy + Shown>(labels: [Label]) -> List<Label> {
 }
 
 // Numbers come first, by their value, so that 9 is before 10.
-fn sort_key(printed: Str) -> (u64, Text) {
-  ((printed.to_float() else F64.infinity()).ordered_bits(), printed)
+fn sort_key(printed: Str) -> (u64, i128, Text) {
+  value = printed.to_float() else return (F64.infinity().ordered_bits(), 0, printed)
+
+  // Long Ints or Decimals can round to the same float, and then their digits tell them apart.
+  digits = i128.parse(printed.replace(".", "")) catch _ { 0 }
+  (value.ordered_bits(), digits, printed)
 }
