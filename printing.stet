@@ -111,6 +111,6 @@ fn ratio_text(ratio: OddsRatio?) -> Text {
 // Rounds a number that isn't negative to three digits, or to a whole number if it's larger.
 fn rounded(number: F64) -> Text {
   if number == 0.0 { return "0" }
-  if not number.is_finite() { return "infinite" }
+  if number == F64.infinity() { return "infinite" }
   number.to_fixed((2.0 - number.log10().floor()).to_int_clamped(0, 100))
 }

@@ -1,4 +1,4 @@
-// Looks at the numbers themselves, since a printed report would show most NaNs as "infinite".
+// Looks at the numbers themselves, since a printed report leaves many of them out.
 
 import crosstab { OddsRatio, Options, Report, Significance, Test }
 import ./samples { by_site }
