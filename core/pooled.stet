@@ -17,19 +17,23 @@ pub fn test_strata(layers: [Counts], options: Options) -> Test? {
   // An empty row or column leaves only one possible table, which says nothing.
   tables = layers.filter(layer => not layer.row_totals.has(0) and not layer.column_totals.has(0))
   if tables.is_empty() { return none }
-  var excess = 0.0, variance = 0.0
-  for counts in tables {
-    excess += counts.excess(0, 0)
-    variance += counts.expected(0, 0) * counts.expected(1, 1) / F64(counts.total - 1)
-  }
-
-  approximate = chi_square_test(excess * excess / variance, 1)
+  approximate = chi_square_test(statistic(tables), 1)
   if has_room_to_vary(tables, options.min_expected) { return approximate }
   p_value = exact_p_value(tables, options.exact_budget) catch OverBudget(_) {
     return Test { ..approximate, method: :rough_chi_square }
   }
 
   Test { ..approximate, method: :exact, p_value }
+}
+
+fn statistic(tables: [Counts]) -> F64 {
+  var excess = 0.0, variance = 0.0
+  for counts in tables {
+    excess += counts.excess(0, 0)
+    variance += counts.expected(0, 0) * counts.expected(1, 1) / F64(counts.total - 1)
+  }
+
+  excess * excess / variance
 }
 
 // Adds up each table's smallest expected count, so many small strata, such as matched pairs, can be
@@ -108,6 +112,7 @@ pub spec fn suits_strata(test: Test, layers: [Counts], options: Options) -> Bool
   tables = informative(layers)
   (test.method == :chi_square) == together_expect(tables, options.min_expected)
     and test.degrees_of_freedom == 1
+    and identical(test.statistic, statistic(tables))
     and match test.method {
       :exact =>
         exact_p_value(tables, options.exact_budget) returns exact and identical(test.p_value, exact)
