@@ -75,7 +75,7 @@ Counting takes one pass, at millions of records a second. Memory grows with rows
 - **The pooled test.** A two-by-two table gets one just if some stratum has both rows and both columns. The same rule holds for it and `:pooled_over_budget`, but what's compared with `min_expected` is the exact sum of each stratum's smallest expected count.
 - **Verdicts.** The whole table's verdict and the pooled one are each `:associated` just if their own p-value is at or below `significance`, with one part in a billion allowed for rounding.
 - **Odds ratios.** The whole table's, each stratum's and the pooled one are each worked out from their own tables, with your `significance`.
-- **Reversals.** Every effect that some stratum points against, and none with, gets a `:reversed` warning that names it or its mirror image, and no other effect does. `:reversed_on_balance` is given just if there's no such warning, and the reported pooled ratio is on the other side of 1 from the whole table's, by more than one part in a billion.
+- **Reversals.** Every effect that some stratum points against, and none with, gets a `:reversed` warning that names it or its mirror image, and no other effect does. `:reversed_on_balance` is given just if there's no such warning, and the reported pooled ratio is on the other side of 1 from the whole table's, by more than one part in a billion. `analyze` gives neither warning, and nothing pooled.
 - **The budget.** Fisher's test makes no more edges and paths, which are the partial tables that it stores, than its budget has steps. The pooled exact test multiplies no more pairs of chances than that.
 
 The proofs cover calls that return. They're checked with Ints as the records and categories, for any functions that you pass. They say which calculation each p-value and odds ratio comes from, and stop at its floating-point arithmetic. Nor do they show that an exact test only gives up when it has to.
@@ -85,6 +85,7 @@ The proofs cover calls that return. They're checked with Ints as the records and
 - That no number in a report is NaN.
 - The cells most responsible, against whole-number arithmetic on every small table, and what `report.cell` returns.
 - That an exact test finishes when its budget is enough. That its other work, such as sorting paths, doesn't keep it running on a hard table.
+- That no warning is given twice.
 - The order of the categories, that the order of the records doesn't matter, and how a report prints.
 
 ## What's checked at run time

@@ -113,6 +113,8 @@ pub fn analyze<Record: Any, Row: Key + Copy + Shown, Column: Key + Copy + Shown>
   claim result.heeds_small_counts(options)
   claim follows_from(result.verdict, result.test, options.significance)
   claim result.has_its_odds_ratios(options.significance)
+  claim result.strata.is_empty() and result.pooled is none
+  claim every warning in result.warnings { warning is :over_budget }
 
   counted = tabulate(records, record => (try row(record), try column(record), Unstratified {}))
 

@@ -61,6 +61,14 @@ test "two groups are flagged exactly when the sites reverse the gap between thei
   expect flagged >= 50
 }
 
+test "no warning is given twice" {
+  var rng = random.new(5)
+  for _ in 0..500 {
+    warnings = report_of(drawn_answers(edit rng)).warnings
+    expect Set.of(warnings).size == warnings.size
+  }
+}
+
 test "shuffling the records changes nothing in the report" {
   var rng = random.new(2)
   for _ in 0..200 {
