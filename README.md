@@ -64,9 +64,9 @@ Both functions take options last, as in `crosstab.Options { significance: 0.01 }
 |-|-|-|
 | `significance` | 0.05 | The largest p-value that shows an association. Intervals have a confidence of 1 minus this. |
 | `min_expected` | 5 | The expected count below which the test is exact. |
-| `exact_budget` | 20,000,000 | The steps that each exact test may take. The default is up to a second or two, and some hundreds of megabytes. |
+| `exact_budget` | 20,000,000 | The steps that each exact test may take. The default is up to a few seconds, and some hundreds of megabytes. |
 
-Counting takes one pass, at millions of records a second. Memory grows with rows × columns × strata, and the search for reversals with the square of the rows, so don't use an id as a row.
+Counting takes one pass, at millions of records a second. Memory grows with rows × columns × strata, and the search for reversals with rows² × columns × strata, which no budget limits. So don't use an id as a row. A table of 50 by 50 in 50,000 strata takes about 40 seconds and a gigabyte.
 
 ## What's proved
 - **Counts.** Each cell holds exactly the number of records with its categories. The cells add up to the margins and to the number of records used, the strata add up to the whole table, and the records used and skipped add up to all of them.

@@ -12,7 +12,7 @@ pub data Options {
   significance: Significance = 0.05,
   // An expected count below this is small, and calls for an exact test.
   min_expected: Size = 5,
-  // The steps that each exact test may take. The default is up to a second or two of work.
+  // The steps that each exact test may take. The default is up to a few seconds of work.
   exact_budget: Size = 20_000_000,
 }
 
