@@ -10,6 +10,7 @@ part printing, rules
 import ./core/association
 import ./core/chi_square
 import ./core/counts
+import ./core/departure { Departure }
 import ./core/odds
 import ./core/pooled
 import ./core/reversal { Comparison }
@@ -43,7 +44,7 @@ pub data Report<Row: Key, Column: Key, Stratum: Key = Unstratified> {
   // This is empty unless the records were given strata.
   strata: List<Layer<Stratum>>,
   // This is none unless the table is two by two, and some stratum has both rows and both columns.
-  pooled: Pooled?,
+  pooled: Pooled<Row, Column>?,
   // Reasons not to take the verdict at face value.
   warnings: List<Warning<Row, Column>>,
 }
@@ -56,7 +57,14 @@ pub data Unstratified {}
 pub data Layer<Stratum: Key> { stratum: Stratum, counts: Counts, odds_ratio: OddsRatio? }
 
 // The Mantel-Haenszel odds ratio and its test, which compare the rows only within each stratum.
-pub data Pooled { odds_ratio: OddsRatio, test: Test, verdict: Verdict }
+pub data Pooled<Row: Key, Column: Key> {
+  odds_ratio: OddsRatio,
+  test: Test,
+  verdict: Verdict,
+  // The fewest cells that make up half of all the contributions, with any ties, largest first. A
+  // cell's expected count is the sum of those in each stratum.
+  most_responsible: List<Cell<Row, Column>>,
+}
 
 // One cell, compared with what independence would predict.
 pub data Cell<Row: Key, Column: Key> {
@@ -66,7 +74,8 @@ pub data Cell<Row: Key, Column: Key> {
   expected: F64,
   // The excess over `expected` in standard errors. In a large table, one beyond ±2 is unusual.
   residual: F64,
-  // The cell's part of the chi-square statistic.
+  // The excess squared, over `expected`. The whole table's add up to its chi-square statistic, but
+  // those within strata don't add up to the pooled one.
   contribution: F64,
 }
 
@@ -185,7 +194,7 @@ pub fn analyze_by_stratum<Record: Any, Row: Key + Copy + Shown, Column: Key + Co
 
   counted = tabulate(records, record => (try row(record), try column(record), try stratum(record)))
   var report = report_on_whole(counted, records.size, options)
-  report.pooled = pool(counted.whole, counted.layers, options)
+  report.pooled = pool(counted, options)
   report.warnings.append(warnings_from_strata(counted, report.pooled))
   report.strata = layers_of(counted.strata, take counted.layers, options)
   proof textbook_is_paradox(report.counts, report.tables())
@@ -224,17 +233,44 @@ fn report_on_whole<Row: Key + Copy, Column: Key + Copy, Stratum: Key>(
   }
 }
 
-fn pool(whole: Counts, layers: [Counts], options: Options) -> Pooled? {
+fn pool<Row: Key + Copy, Column: Key + Copy, Stratum: Key>(
+  counted: Tabulation<Row, Column, Stratum>,
+  options: Options,
+) -> Pooled<Row, Column>? {
+  Tabulation { whole, layers, .. } = counted
   if not whole.is_two_by_two() { return none }
   test = try pooled.test_strata(layers, options)
   odds_ratio = odds.odds_ratio(layers, odds.normal_spread(options.significance))
     else panic("a stratum that can be tested has an odds ratio")
-  Pooled { odds_ratio, test, verdict: association.verdict(test, options) }
+  Pooled {
+    odds_ratio,
+    test,
+    verdict: association.verdict(test, options),
+    most_responsible: responsible_within_strata(counted),
+  }
+}
+
+fn responsible_within_strata<Row: Key + Copy, Column: Key + Copy, Stratum: Key>(
+  counted: Tabulation<Row, Column, Stratum>,
+) -> List<Cell<Row, Column>> {
+  Tabulation { rows, columns, whole, layers, .. } = counted
+  departures =
+    List.filled_by(rows.size, r => List.filled_by(columns.size, c => Departure.of(layers, r, c)))
+  responsible =
+    chi_square.largest_half(rows.size, columns.size, (r, c) => departures[r][c].contribution())
+  responsible.map(((r, c)) => Cell {
+    row: rows[r],
+    column: columns[c],
+    observed: whole.cells[r][c],
+    expected: departures[r][c].expected,
+    residual: departures[r][c].residual(),
+    contribution: departures[r][c].contribution(),
+  })
 }
 
 fn warnings_from_strata<Row: Key + Copy, Column: Key + Copy, Stratum: Key>(
   counted: Tabulation<Row, Column, Stratum>,
-  across: Pooled?,
+  across: Pooled<Row, Column>?,
 ) -> List<Warning<Row, Column>> {
   claim flags_the_reversals(result, counted.rows, counted.columns, counted.whole, counted.layers)
   claim if counted.whole.has_shape(2, 2) or across is none {

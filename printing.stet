@@ -17,11 +17,7 @@ Report<Row: Key + Copy + Shown, Column: Key + Copy + Shown, Stratum: Key + Shown
     // Without evidence of an association, the largest departures may well be noise.
     if @verdict == :associated {
       lines.push("Most responsible:")
-      for cell in @most_responsible {
-        lines.push(
-          "  {cell.row}, {cell.column}: {cell.observed} observed, {rounded(cell.expected)} expected"
-        )
-      }
+      for cell in @most_responsible { lines.push(cell_line(cell)) }
     }
 
     if @odds_ratio is some(ratio) {
@@ -36,6 +32,10 @@ Report<Row: Key + Copy + Shown, Column: Key + Copy + Shown, Stratum: Key + Shown
     if @pooled is some(across) {
       lines.push("  pooled across strata: {ratio_text(across.odds_ratio)}")
       lines.push("Within strata: {verdict_text(across.verdict, across.test)}")
+      if across.verdict == :associated {
+        lines.push("Most responsible within strata:")
+        for cell in across.most_responsible { lines.push(cell_line(cell)) }
+      }
     }
 
     @table_text() + "\n" + lines.map(line => printable(line)).join("\n")
@@ -81,6 +81,10 @@ fn table_line<Item: Shown>(heading: Str, items: [Item], total: Str) -> List<Text
   for item in items { line.push("{item}") }
   line.push(total)
   line
+}
+
+fn cell_line<Row: Key + Shown, Column: Key + Shown>(cell: Cell<Row, Column>) -> Text {
+  "  {cell.row}, {cell.column}: {cell.observed} observed, {rounded(cell.expected)} expected"
 }
 
 table verdict_words(verdict: Verdict) -> Str {

@@ -128,7 +128,7 @@ spec fn is_across_one(estimate: F64, whole: Counts) -> Bool {
 // A reversal on balance has its warning, unless there's already the stronger one.
 pub spec fn flags_the_balance<Row: Key, Column: Key>(
   warnings: [Warning<Row, Column>],
-  across: Pooled?,
+  across: Pooled<Row, Column>?,
   whole: Counts,
 ) -> Bool {
   warnings.has(:reversed_on_balance)

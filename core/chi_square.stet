@@ -31,18 +31,24 @@ pub fn residual(counts: Counts, row: Size, column: Size) -> F64 {
 // Contributions are rounded, so amounts that differ by less than this fraction count as equal.
 const rounding_allowance = 1e-9
 
-// Returns the row and column of the fewest cells that make up half of the statistic, largest first.
-// Cells that tie with the last of them are included too, since none is more to blame than another.
 pub fn most_responsible(counts: Counts) -> List<(Size, Size)> {
+  largest_half(counts.height(), counts.width(), (row, column) => contribution(counts, row, column))
+}
+
+// Returns the row and column of the fewest cells that make up half of all the parts, largest first.
+// Cells that tie with the last of them are included too, since none is more to blame than another.
+pub fn largest_half(
+  height: Size,
+  width: Size,
+  part_of: pure fn(Size, Size) -> F64,
+) -> List<(Size, Size)> {
   var ranked = List<(F64, (Size, Size))>()
-  for row in 0..counts.height() {
-    for column in 0..counts.width() {
-      ranked.push((contribution(counts, row, column), (row, column)))
-    }
+  for row in 0..height {
+    for column in 0..width { ranked.push((part_of(row, column), (row, column))) }
   }
 
+  half = ranked.sum(((part, _)) => part) / 2.0
   ranked.sort_by(((part, _)) => -part)
-  half = statistic(counts) / 2.0
   var chosen = List<(Size, Size)>(), covered = 0.0, previous = F64.infinity()
   for (part, cell) in ranked {
     if not is_clearly_below(covered, half) and is_clearly_below(part, previous) { break }

@@ -33,6 +33,34 @@ pub fn add_up_to_at_least(fractions: [Fraction], minimum: Size) -> Bool {
   top.compare(bottom.mul_int(minimum)) >= 0
 }
 
+// A sum of fractions that hasn't been rounded.
+pub type Total { top: Integer, bottom: Integer }
+
+pub fn Total.of(fractions: [Fraction]) -> Total {
+  // Even very many strata have few different sizes, so this leaves little to do in big numbers.
+  var tops_by_bottom = Map<Size, i128>()
+  for fraction in fractions {
+    tops_by_bottom.get_or_insert(fraction.bottom, 0) += fraction.top
+  }
+
+  var top = Integer.from_int(0), bottom = Integer.from_int(1)
+  for next_bottom, next_top in tops_by_bottom {
+    top = top.mul_int(next_bottom).add(bottom.mul(Integer.from_i128(next_top)))
+    bottom = bottom.mul_int(next_bottom)
+  }
+
+  Total { top, bottom }
+}
+
+pub fn Total.to_float(self) -> F64 {
+  @top.divide_to_float(@bottom) else panic("no denominator is 0, and the sum fits in a float")
+}
+
+// Returns `whole` minus the total, which is only rounded after the subtraction.
+pub fn Total.short_of(self, whole: Size) -> F64 {
+  Total { top: @bottom.mul_int(whole).sub(@top), bottom: @bottom }.to_float()
+}
+
 // A fraction of any size.
 pub spec data Sum { top: Int, bottom: Int }
 

@@ -94,3 +94,11 @@ test "no category can break a line or reach the terminal, wherever it's printed"
   expect "{report}".char_list().all(char => char == '\n' or not char.is_unsafe_to_print())
   expect "{report.warnings[0]}".char_list().all(char => not char.is_unsafe_to_print())
 }
+
+test "an association within strata is printed with its own cells" {
+  expect "{by_site([[[9, 1], [5, 25]], [[8, 2], [10, 40]]])}".ends_with("""
+    p < 0.0001)
+    Most responsible within strata:
+      0, 0: 17 observed, 6.50 expected
+    """)
+}

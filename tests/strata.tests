@@ -113,3 +113,8 @@ test "two strata that each expect 0.08 of a record in some cell get the exact te
   expect report.pooled?.test.p_value.to_fixed(6) == "0.149434"
   expect report.pooled?.verdict == :no_evidence
 }
+
+test "no cell is responsible within strata whose excesses cancel" {
+  tenth: List<List<Int>> = [[1, 0], [8, 1]]
+  expect by_site([tenth, tenth, tenth, [[0, 1], [3, 6]]]).pooled?.most_responsible.size == 0
+}
