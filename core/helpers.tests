@@ -1,3 +1,4 @@
+import random
 import ./counts { Counts }
 
 pub fn counts_of(cells: [List<Size>]) -> Counts {
@@ -19,6 +20,27 @@ pub type Few = Int where 0 <= it <= 3
 // Makes a table from the top left corner of generated counts.
 pub fn corner_of(cells: [[Few; 4]; 4], height: Size, width: Size) -> Counts {
   counts_of(List.filled_by(height, r => List<Size>.filled_by(width, c => cells[r][c])))
+}
+
+// Makes up to four small tables that each have two rows and two columns, and often lack others.
+pub fn drawn_strata(
+  edit rng: random.Rng,
+  height: Size,
+  width: Size,
+  most_records: Size,
+) -> List<Counts> {
+  List.filled_by(1 + rng.below(4), _ => {
+    var counts = Counts.new(height, width)
+    (row, column) = (rng.below(height), rng.below(width))
+    counts.add(row, column, 1)
+    counts.add(
+      (row + 1 + rng.below(height - 1)) % height,
+      (column + 1 + rng.below(width - 1)) % width,
+      1,
+    )
+    for _ in 0..rng.below(most_records - 1) { counts.add(rng.below(height), rng.below(width), 1) }
+    counts
+  })
 }
 
 // Men and then women who were admitted and rejected, in six departments at Berkeley in 1973.

@@ -6,6 +6,7 @@ import ./counts { Counts }
 import ./fisher { tie_tolerance }
 import ./fraction { Fraction, add_up_to_at_least, sum_of }
 import ./hypergeometric { Draw }
+import ./mantel_haenszel { Statistic, statistic }
 
 // Runs the Cochran-Mantel-Haenszel test, or its exact form if expected counts are small. This is
 // none if every stratum has an empty row or column.
@@ -17,23 +18,14 @@ pub fn test_strata(layers: [Counts], options: Options) -> Test? {
   // An empty row or column leaves only one possible table, which says nothing.
   tables = layers.filter(layer => not layer.row_totals.has(0) and not layer.column_totals.has(0))
   if tables.is_empty() { return none }
-  approximate = chi_square_test(statistic(tables), 1)
+  Statistic { value, degrees_of_freedom } = statistic(tables)
+  approximate = chi_square_test(value, degrees_of_freedom)
   if has_room_to_vary(tables, options.min_expected) { return approximate }
   p_value = exact_p_value(tables, options.exact_budget) catch OverBudget(_) {
     return Test { ..approximate, method: :rough_chi_square }
   }
 
   Test { ..approximate, method: :exact, p_value }
-}
-
-fn statistic(tables: [Counts]) -> F64 {
-  var excess = 0.0, variance = 0.0
-  for counts in tables {
-    excess += counts.excess(0, 0)
-    variance += counts.expected(0, 0) * counts.expected(1, 1) / F64(counts.total - 1)
-  }
-
-  excess * excess / variance
 }
 
 // Adds up each table's smallest expected count, so many small strata, such as matched pairs, can be
@@ -111,8 +103,9 @@ pub spec fn informative(layers: [Counts]) -> [Counts] {
 pub spec fn suits_strata(test: Test, layers: [Counts], options: Options) -> Bool {
   tables = informative(layers)
   (test.method == :chi_square) == together_expect(tables, options.min_expected)
-    and test.degrees_of_freedom == 1
-    and identical(test.statistic, statistic(tables))
+    and not tables.is_empty()
+    and test.degrees_of_freedom == statistic(tables).degrees_of_freedom
+    and identical(test.statistic, statistic(tables).value)
     and match test.method {
       :exact =>
         exact_p_value(tables, options.exact_budget) returns exact and identical(test.p_value, exact)

@@ -18,6 +18,12 @@ pub fn Block.new(rows: (Size, Size), columns: (Size, Size), width: Size) -> Bloc
   }
 }
 
+// What a move of one record to the main diagonal adds to a cell.
+pub fn Block.move_at(self, cell: Size) -> Int {
+  if cell == @upper_left or cell == @lower_right { return 1 }
+  if cell == @upper_right or cell == @lower_left { -1 } else { 0 }
+}
+
 // A weighted sum of `cell` and the free cells that no move so far changes, so they determine it.
 data Constraint { cell: Size, weights: List<Integer> }
 

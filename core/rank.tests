@@ -42,7 +42,7 @@ fn drawn_pair(edit rng: random.Rng, count: Size) -> (Size, Size) {
 const prime = (1 << 61) - 1
 
 fn rank_modulo_prime(blocks: [Block], cells: [Size]) -> Int {
-  var moves = blocks.map(block => cells.map(cell => i128(entry(block, cell)))), rank = 0
+  var moves = blocks.map(block => cells.map(cell => i128(block.move_at(cell)))), rank = 0
   for column in 0..cells.size {
     at = moves.find_where(move => move[column] != 0) else continue
     pivot = moves.remove(at)
@@ -53,9 +53,4 @@ fn rank_modulo_prime(blocks: [Block], cells: [Size]) -> Int {
   }
 
   rank
-}
-
-fn entry(block: Block, cell: Size) -> Int {
-  if cell == block.upper_left or cell == block.lower_right { return 1 }
-  if cell == block.upper_right or cell == block.lower_left { -1 } else { 0 }
 }
