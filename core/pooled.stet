@@ -4,9 +4,9 @@ import ./association { Options, Test, chi_square_test }
 import ./budget { Budget, OverBudget }
 import ./counts { Counts }
 import ./fisher { tie_tolerance }
-import ./fraction { Fraction, add_up_to_at_least, sum_of }
 import ./hypergeometric { Draw }
 import ./mantel_haenszel { Statistic, statistic }
+import ./small_counts { has_room_to_vary, together_expect }
 
 // Runs the Cochran-Mantel-Haenszel test, or its exact form if expected counts are small. This is
 // none if every stratum has an empty row or column.
@@ -20,33 +20,12 @@ pub fn test_strata(layers: [Counts], options: Options) -> Test? {
   if tables.is_empty() { return none }
   Statistic { value, degrees_of_freedom } = statistic(tables)
   approximate = chi_square_test(value, degrees_of_freedom)
-  if has_room_to_vary(tables, options.min_expected) { return approximate }
+  if has_room_to_vary(tables, 2, 2, options.min_expected) { return approximate }
   p_value = exact_p_value(tables, options.exact_budget) catch OverBudget(_) {
     return Test { ..approximate, method: :rough_chi_square }
   }
 
   Test { ..approximate, method: :exact, p_value }
-}
-
-// Adds up each table's smallest expected count, so many small strata, such as matched pairs, can be
-// enough. Mantel and Fleiss's usual criterion is too lax, since it passes two tables whose tiny
-// expected counts are on different diagonals.
-fn has_room_to_vary(tables: [Counts], min_expected: Size) -> Bool {
-  proved require every counts in tables { counts.has_shape(2, 2) and counts.has_no_empty_margin() }
-  claim result == together_expect(tables, min_expected)
-
-  smallest = tables.map(counts => smallest_expected(counts))
-  prove smallest == tables.map(counts => least_of_four_cells(counts))
-  add_up_to_at_least(smallest, min_expected)
-}
-
-fn smallest_expected(counts: Counts) -> Fraction {
-  proved require counts.has_shape(2, 2) and counts.has_no_empty_margin()
-  claim result == least_of_four_cells(counts)
-
-  row = min(counts.row_totals[0], counts.row_totals[1])
-  column = min(counts.column_totals[0], counts.column_totals[1])
-  Fraction { top: i128(row) * column, bottom: counts.total }
 }
 
 // Returns the chance, given each table's margins, of a total of the first cells that's no more
@@ -102,7 +81,7 @@ pub spec fn informative(layers: [Counts]) -> [Counts] {
 // else it's marked as rough and the exact test exceeds its budget.
 pub spec fn suits_strata(test: Test, layers: [Counts], options: Options) -> Bool {
   tables = informative(layers)
-  (test.method == :chi_square) == together_expect(tables, options.min_expected)
+  (test.method == :chi_square) == together_expect(tables, 2, 2, options.min_expected)
     and not tables.is_empty()
     and test.degrees_of_freedom == statistic(tables).degrees_of_freedom
     and identical(test.statistic, statistic(tables).value)
@@ -113,20 +92,4 @@ pub spec fn suits_strata(test: Test, layers: [Counts], options: Options) -> Bool
         exact_p_value(tables, options.exact_budget) fails _ and test.is_approximate()
       :chi_square => test.is_approximate()
     }
-}
-
-// The tables' smallest expected counts add up to at least `minimum`.
-spec fn together_expect(tables: [Counts], minimum: Int) -> Bool {
-  require every counts in tables { counts.has_shape(2, 2) and counts.has_no_empty_margin() }
-
-  sum_of(tables.map(counts => least_of_four_cells(counts))).is_at_least(minimum)
-}
-
-spec fn least_of_four_cells(counts: Counts) -> Fraction {
-  require counts.has_shape(2, 2) and counts.has_no_empty_margin()
-
-  (upper, lower) = (counts.row_totals[0], counts.row_totals[1])
-  (left, right) = (counts.column_totals[0], counts.column_totals[1])
-  top = min(min(upper * left, upper * right), min(lower * left, lower * right))
-  Fraction { top, bottom: counts.total }
 }
