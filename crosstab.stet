@@ -43,7 +43,7 @@ pub data Report<Row: Key, Column: Key, Stratum: Key = Unstratified> {
   odds_ratio: OddsRatio?,
   // This is empty unless the records were given strata.
   strata: List<Layer<Stratum>>,
-  // This is none unless the table is two by two, and some stratum has both rows and both columns.
+  // This is none if the table has over 400 cells, or no stratum has two rows and two columns.
   pooled: Pooled<Row, Column>?,
   // Reasons not to take the verdict at face value.
   warnings: List<Warning<Row, Column>>,
@@ -56,9 +56,10 @@ pub data Unstratified {}
 // There's an odds ratio if it's two by two and none is empty.
 pub data Layer<Stratum: Key> { stratum: Stratum, counts: Counts, odds_ratio: OddsRatio? }
 
-// The Mantel-Haenszel odds ratio and its test, which compare the rows only within each stratum.
+// The Cochran-Mantel-Haenszel test, which compares the rows only within each stratum.
 pub data Pooled<Row: Key, Column: Key> {
-  odds_ratio: OddsRatio,
+  // The Mantel-Haenszel odds ratio, which is none unless the table is two by two.
+  odds_ratio: OddsRatio?,
   test: Test,
   verdict: Verdict,
   // The fewest cells that make up half of all the contributions, with any ties, largest first. A
@@ -145,8 +146,9 @@ pub fn analyze<Record: Any, Row: Key + Copy + Shown, Column: Key + Copy + Shown>
   report_on_whole(counted, records.size, options)
 }
 
-// Does what `analyze` does, and also warns of effects that the strata reverse, and pools the odds
-// ratios of a two-by-two table. Effects compare rows, so put the groups in the rows.
+// Does what `analyze` does, and also tests within the strata, warns of effects that they reverse,
+// explain or hide, and pools the odds ratios of a two-by-two table. Effects compare rows, so put
+// the groups in the rows.
 pub fn analyze_by_stratum<Record: Any, Row: Key + Copy + Shown, Column: Key + Copy + Shown, Stratum: Key + Copy + Shown>(
   records: [Record],
   row: pure fn(Record) -> Row?,
@@ -233,17 +235,19 @@ fn report_on_whole<Row: Key + Copy, Column: Key + Copy, Stratum: Key>(
   }
 }
 
+// The work of the test within strata grows with the fourth power of the number of cells.
+const max_pooled_cells = 400
+
 fn pool<Row: Key + Copy, Column: Key + Copy, Stratum: Key>(
   counted: Tabulation<Row, Column, Stratum>,
   options: Options,
 ) -> Pooled<Row, Column>? {
   Tabulation { whole, layers, .. } = counted
-  if not whole.is_two_by_two() { return none }
+  if whole.height() * whole.width() > max_pooled_cells { return none }
   test = try pooled.test_strata(layers, options)
-  odds_ratio = odds.odds_ratio(layers, odds.normal_spread(options.significance))
-    else panic("a stratum that can be tested has an odds ratio")
+  spread = odds.normal_spread(options.significance)
   Pooled {
-    odds_ratio,
+    odds_ratio: if whole.is_two_by_two() { odds.odds_ratio(layers, spread) } else { none },
     test,
     verdict: association.verdict(test, options),
     most_responsible: responsible_within_strata(counted),
@@ -285,7 +289,7 @@ fn warnings_from_strata<Row: Key + Copy, Column: Key + Copy, Stratum: Key>(
     .map(found => Warning<Row, Column>.reversed(effect_of(found, rows, columns, whole)))
   prove warnings.is_empty() or warnings[0] is :reversed(_)
   if across is some(Pooled { odds_ratio, test, .. }) {
-    if warnings.is_empty() and points_against(odds_ratio, whole) {
+    if warnings.is_empty() and odds_ratio is some(ratio) and points_against(ratio, whole) {
       warnings.push(:reversed_on_balance)
     }
 

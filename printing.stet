@@ -30,7 +30,10 @@ Report<Row: Key + Copy + Shown, Column: Key + Copy + Shown, Stratum: Key + Shown
     }
 
     if @pooled is some(across) {
-      lines.push("  pooled across strata: {ratio_text(across.odds_ratio)}")
+      if across.odds_ratio is some(ratio) {
+        lines.push("  pooled across strata: {ratio_text(ratio)}")
+      }
+
       lines.push("Within strata: {verdict_text(across.verdict, across.test)}")
       if across.verdict == :associated {
         lines.push("Most responsible within strata:")

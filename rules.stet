@@ -20,13 +20,13 @@ pub spec fn Report.heeds_small_counts(self, options: Options) -> Bool {
     and test.comes_from(@counts, options.exact_budget)
 }
 
-// The same goes for the test within strata, which is made if any stratum of a two-by-two table has
-// both rows and both columns.
+// The same goes for the test within strata, which is made just if the table has up to 400 cells and
+// some stratum has two rows and two columns.
 pub spec fn Report.pooled_heeds_small_counts(self, options: Options) -> Bool {
-  across = @pooled
-    else return pooled.informative(@tables()).is_empty() and not @warnings.has(:pooled_over_budget)
+  is_testable = @rows.size * @columns.size <= 400 and not pooled.informative(@tables()).is_empty()
+  across = @pooled else return not is_testable and not @warnings.has(:pooled_over_budget)
 
-  not pooled.informative(@tables()).is_empty()
+  is_testable
     and pooled.suits_strata(across.test, @tables(), options)
     and (across.test.method == :rough_chi_square) == @warnings.has(:pooled_over_budget)
 }
@@ -133,7 +133,8 @@ pub spec fn flags_the_balance<Row: Key, Column: Key>(
 ) -> Bool {
   warnings.has(:reversed_on_balance)
     == (across is some(found)
-      and is_across_one(found.odds_ratio.estimate, whole)
+      and found.odds_ratio is some(ratio)
+      and is_across_one(ratio.estimate, whole)
       and every warning in warnings { warning is not :reversed(_) })
 }
 

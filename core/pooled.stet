@@ -1,4 +1,4 @@
-// Tests whether two-by-two tables show an association within their strata.
+// Tests whether a table shows an association within its strata.
 
 import ./association { Options, Test, chi_square_test }
 import ./budget { Budget, OverBudget }
@@ -7,20 +7,26 @@ import ./fisher { tie_tolerance }
 import ./hypergeometric { Draw }
 import ./mantel_haenszel { Statistic, statistic }
 import ./small_counts { has_room_to_vary, together_expect }
+import ./summed
 
 // Runs the Cochran-Mantel-Haenszel test, or its exact form if expected counts are small. This is
-// none if every stratum has an empty row or column.
+// none if no stratum has records in two rows and two columns.
 pub fn test_strata(layers: [Counts], options: Options) -> Test? {
-  require layers.all(layer => layer.is_two_by_two())
+  require layers.all(
+    layer => layer.height() == layers[0].height() and layer.width() == layers[0].width()
+  )
   claim (result is none) == informative(layers).is_empty()
   claim if result is some(test) { suits_strata(test, layers, options) }
 
-  // An empty row or column leaves only one possible table, which says nothing.
-  tables = layers.filter(layer => not layer.row_totals.has(0) and not layer.column_totals.has(0))
+  // A single row or column leaves only one possible table, which says nothing.
+  tables = layers.filter(layer => has_two(layer.row_totals) and has_two(layer.column_totals))
   if tables.is_empty() { return none }
   Statistic { value, degrees_of_freedom } = statistic(tables)
   approximate = chi_square_test(value, degrees_of_freedom)
-  if has_room_to_vary(tables, 2, 2, options.min_expected) { return approximate }
+  if has_room_to_vary(tables, tables[0].height(), tables[0].width(), options.min_expected) {
+    return approximate
+  }
+
   p_value = exact_p_value(tables, options.exact_budget) catch OverBudget(_) {
     return Test { ..approximate, method: :rough_chi_square }
   }
@@ -28,9 +34,18 @@ pub fn test_strata(layers: [Counts], options: Options) -> Test? {
   Test { ..approximate, method: :exact, p_value }
 }
 
-// Returns the chance, given each table's margins, of a total of the first cells that's no more
-// likely than the observed one.
+fn has_two(totals: [Size]) -> Bool { totals.count(total => total != 0) >= 2 }
+
+// Returns the chance, given each table's margins, of a summed table that's no more likely than the
+// observed one. The general method would do for the special cases too, but takes far more steps.
 fn exact_p_value(tables: [Counts], steps: Size) -> F64 fails OverBudget {
+  if tables[0].is_two_by_two() { return exact_two_by_two(tables, steps) }
+  if tables.size == 1 { return fisher.p_value(tables[0], steps) }
+  summed.p_value(tables, steps)
+}
+
+// A summed two-by-two table is determined by the total of the first cells.
+fn exact_two_by_two(tables: [Counts], steps: Size) -> F64 fails OverBudget {
   // Each pairing of a total so far with a table's outcome is paid for.
   claim if succeeds { chance_of_both.calls.size <= steps }
   claim if fails { chance_of_both.calls.size <= steps }
@@ -72,17 +87,25 @@ fn exact_p_value(tables: [Counts], steps: Size) -> F64 fails OverBudget {
 // Strata are independent of each other.
 fn chance_of_both(first: F64, second: F64) -> F64 { first * second }
 
-// The strata that have a record in each row and column.
+// The strata that have records in at least two rows and two columns.
 pub spec fn informative(layers: [Counts]) -> [Counts] {
-  layers.filter(layer => layer.has_shape(2, 2) and layer.has_no_empty_margin())
+  layers.filter(
+    layer => layer.row_totals.count(total => total > 0) >= 2
+      and layer.column_totals.count(total => total > 0) >= 2
+  )
 }
 
 // The test is the chi-square one just if expected counts are large enough. Otherwise it's exact, or
 // else it's marked as rough and the exact test exceeds its budget.
 pub spec fn suits_strata(test: Test, layers: [Counts], options: Options) -> Bool {
   tables = informative(layers)
-  (test.method == :chi_square) == together_expect(tables, 2, 2, options.min_expected)
-    and not tables.is_empty()
+  not tables.is_empty()
+    and (test.method == :chi_square) == together_expect(
+      tables,
+      tables[0].row_totals.size,
+      tables[0].column_totals.size,
+      options.min_expected,
+    )
     and test.degrees_of_freedom == statistic(tables).degrees_of_freedom
     and identical(test.statistic, statistic(tables).value)
     and match test.method {

@@ -1,6 +1,6 @@
 import random
 import ./fisher
-import ./helpers { Few, agree, berkeley, choose, corner_of, counts_of }
+import ./helpers { Few, agree, berkeley, choose, corner_of, counts_of, drawn_strata }
 
 fn tested(layers: [Counts], options: Options = Options {}) -> Test {
   test_strata(layers, options) else panic("some stratum has no empty margin")
@@ -140,4 +140,15 @@ fn ways_to_reach(tables: [Counts], total: Int) -> Int {
   }
 
   ways
+}
+
+test "two-by-two strata get the same test inside a larger table" {
+  var rng = random.new(2)
+  for _ in 0..200 {
+    tables = drawn_strata(edit rng, 2, 2, most_records: 25)
+    padded = tables.map(counts => counts_of([counts.cells[0], [0, 0], counts.cells[1]]))
+    (small, large) = (tested(tables), tested(padded))
+    expect large.method == small.method and large.degrees_of_freedom == 1
+    expect large.statistic.is_near(small.statistic, 1e-9) and agree(large.p_value, small.p_value)
+  }
 }

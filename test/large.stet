@@ -44,9 +44,27 @@ fn main() {
 
   tiny = timed("200,000 strata", visits(1_000_000, 2, 2, 200_000))
   check(
-    tiny.pooled is some(pooled) and pooled.odds_ratio.estimate.is_near(1.0, 0.02),
+    tiny.pooled?.odds_ratio is some(ratio) and ratio.estimate.is_near(1.0, 0.02),
     "tiny strata pool to about 1",
   )
+
+  survey = timed("10 by 10 in 1,000 strata", visits(1_000_000, 10, 10, 1_000))
+  check(
+    survey.pooled?.test.method == :chi_square and survey.pooled?.test.degrees_of_freedom == 81,
+    "a large survey is tested within strata",
+  )
+
+  stray = timed(
+    "the same, with a rare group",
+    visits(1_000_000, 9, 10, 1_000) + [Visit { group: 9, choice: 0, site: 0 }],
+  )
+  check(stray.warnings.has(:pooled_over_budget), "its exact test within strata stops")
+
+  largest = timed("20 by 20 in 1,000 strata", visits(1_000_000, 20, 20, 1_000))
+  check(largest.pooled?.test.degrees_of_freedom == 361, "400 cells are tested within strata")
+
+  scattered = timed("20 by 20 in tiny strata", visits(600, 20, 20, 400))
+  check(scattered.warnings.has(:pooled_over_budget), "too many summed tables exceed the budget")
 
   sparse = timed("500 by 50, sparse", visits(50_000, 500, 50, 5))
   check(sparse.warnings.has(:over_budget), "a huge sparse table exceeds the budget")
@@ -55,7 +73,10 @@ fn main() {
   check(wide.warnings == [:over_budget], "a wide table exceeds the budget")
 
   tangled = timed("2 by 60", visits(540, 2, 60, 1))
-  check(tangled.warnings == [:over_budget], "a table with too many paths exceeds the budget")
+  check(
+    tangled.warnings == [:over_budget, :pooled_over_budget],
+    "a table with too many paths exceeds the budget",
+  )
 
   hard = timed("2 by 30", visits(280, 2, 30, 1))
   check(hard.test?.method == :exact, "a long table of small counts fits the default budget")

@@ -102,3 +102,24 @@ test "an association within strata is printed with its own cells" {
       0, 0: 17 observed, 6.50 expected
     """)
 }
+
+test "a larger table prints its verdict within strata, and no odds ratios" {
+  report = crosstab.analyze_by_stratum(
+    answers_of([
+      [[20, 10, 10], [10, 20, 10], [10, 10, 20]],
+      [[15, 5, 10], [10, 10, 10], [5, 10, 25]],
+    ]),
+    one => "{["a", "b", "c"][one.group]}",
+    one => "{["x", "y", "z"][one.choice]}",
+    one => one.site,
+  )
+
+  expect not "{report}".contains("Odds") and not "{report}".contains("pooled across")
+  expect "{report}".ends_with("""
+    Within strata: associated (chi-square = 27.26, df = 4, p < 0.0001)
+    Most responsible within strata:
+      a, x: 35 observed, 22.3 expected
+      c, z: 45 observed, 31.3 expected
+      c, x: 15 observed, 25.3 expected
+    """)
+}

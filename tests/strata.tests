@@ -9,7 +9,7 @@ test "kidney stones: the treatment that looks worse is better for each size of s
   expect report.odds_ratio?.estimate.to_fixed(3) == "0.748"
   expect report.strata.filter_map(layer => layer.odds_ratio?.estimate.to_fixed(3))
     == ["2.077", "1.229"]
-  expect report.pooled?.odds_ratio.estimate.to_fixed(3) == "1.447"
+  expect report.pooled?.odds_ratio?.estimate.to_fixed(3) == "1.447"
 }
 
 fn ends_of(ratio: OddsRatio?) -> Text {
@@ -45,13 +45,13 @@ test "Berkeley: two departments agree with the whole table, but on balance it's 
 test "an effect that the strata explain away isn't reversed, but has no pooled evidence" {
   report = by_site([[[90, 10], [9, 1]], [[1, 9], [10, 90]]])
   expect report.verdict == :associated and report.warnings.is_empty()
-  expect report.pooled?.odds_ratio.estimate == 1.0 and report.pooled?.verdict == :no_evidence
+  expect report.pooled?.odds_ratio?.estimate == 1.0 and report.pooled?.verdict == :no_evidence
 }
 
 test "a pooled odds ratio that only rounding takes off 1 isn't a reversal" {
   sites: List<List<List<Int>>> = [[[4, 4], [3, 5]], [[3, 4], [6, 5]]]
   report = by_site(each(sites, sites.map(rows => rows.reversed())))
-  estimate = report.pooled?.odds_ratio.estimate else panic("the table is two by two")
+  estimate = report.pooled?.odds_ratio?.estimate else panic("the table is two by two")
   expect estimate != 1.0 and estimate.is_near(1.0, 1e-15) and report.warnings.is_empty()
 }
 
@@ -65,7 +65,8 @@ test "a larger table is checked for reversals, and has no odds ratios" {
     is_more_often: false,
   }))
 
-  expect report.pooled is none and report.strata.all(layer => layer.odds_ratio is none)
+  expect report.pooled is some(pooled) and pooled.odds_ratio is none
+  expect report.strata.all(layer => layer.odds_ratio is none)
 }
 
 test "nothing is pooled when each stratum has only one row" {

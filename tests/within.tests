@@ -1,0 +1,87 @@
+// The test within strata, for tables that are larger than two by two.
+
+import crosstab { Options, Pooled, Report }
+import ../core/helpers { agree }
+import ./samples { by_site }
+
+fn pooled_of(report: Report<Int, Int, Int>) -> Pooled<Int, Int> {
+  report.pooled else panic("some stratum is informative")
+}
+
+// The pooled test's method, statistic and degrees of freedom, and its p-value to `places` places.
+fn summary(report: Report<Int, Int, Int>, places: u8) -> Text {
+  test = pooled_of(report).test
+  "{test.method} {test.statistic.to_fixed(6)}, df {test.degrees_of_freedom}, p {test.p_value.to_fixed(places)}"
+}
+
+fn cells(report: Report<Int, Int, Int>) -> List<Text> {
+  pooled_of(report).most_responsible.map(cell => {
+    amounts = [cell.expected, cell.residual, cell.contribution].map(amount => amount.to_fixed(4))
+    "{cell.row}, {cell.column}: {cell.observed} {amounts.join(" ")}"
+  })
+}
+
+test "three groups whose whole gap comes from the site" {
+  sites: List<List<List<Int>>> = [[[80, 20], [8, 2], [40, 10]], [[2, 8], [20, 80], [10, 40]]]
+  report = by_site(sites)
+  expect report.verdict == :associated and pooled_of(report).verdict == :no_evidence
+  expect summary(report, 9) == "exact 0.000000, df 2, p 1.000000000"
+  expect pooled_of(report).odds_ratio is none and cells(report).is_empty()
+  expect by_site(sites, Options { min_expected: 4 }).pooled?.test.method == :chi_square
+}
+
+test "three groups whose gap the whole table hides" {
+  report = by_site([[[18, 2], [60, 40], [35, 15]], [[40, 60], [2, 18], [15, 35]]])
+  expect report.verdict == :no_evidence
+  expect summary(report, 8) == "chi_square 13.531395, df 2, p 0.00115264"
+  expect cells(report) == ["0, 0: 58 46.8235 3.0777 2.6678", "1, 1: 58 46.8235 3.0777 2.6678"]
+}
+
+test "three groups and three choices that are associated either way" {
+  report =
+    by_site([[[20, 10, 10], [10, 20, 10], [10, 10, 20]], [[15, 5, 10], [10, 10, 10], [5, 10, 25]]])
+  expect summary(report, 10) == "chi_square 27.256942, df 4, p 0.0000176372"
+  expect report.warnings.is_empty()
+}
+
+test "small strata get the exact test or a warning, and a lone record changes neither" {
+  sites: List<List<List<Int>>> = [
+    [[3, 0], [1, 2], [0, 3]],
+    [[2, 0], [1, 1], [0, 2]],
+    [[0, 1], [0, 0], [0, 0]],
+  ]
+  exact = by_site(sites[..each(2, 3)])
+  expect summary(exact, 4) == "exact 8.837209, df 2, p 0.0143"
+  expect agree(pooled_of(exact).test.p_value, 1.0 / 70.0)
+    and pooled_of(exact).verdict == :associated
+  rough = by_site(sites[..2], Options { exact_budget: 0 })
+  expect summary(rough, 7) == "rough_chi_square 8.837209, df 2, p 0.0120510"
+  expect rough.warnings == [:over_budget, :pooled_over_budget]
+}
+
+test "groups that never share a site have no degree of freedom between them" {
+  report = by_site([[[30, 10], [10, 30], [0, 0], [0, 0]], [[0, 0], [0, 0], [20, 20], [10, 30]]])
+  expect report.test?.degrees_of_freedom == 3 and report.warnings.is_empty()
+  expect summary(report, 11) == "chi_square 25.016667, df 2, p 0.00000369573"
+}
+
+test "one rare group makes the test exact" {
+  report = by_site([[[30, 20], [20, 30], [0, 0]], [[1, 18], [0, 0], [1, 0]]])
+  expect report.verdict == :no_evidence
+  expect summary(report, 8) == "exact 12.960000, df 2, p 0.00940542"
+  expect cells(report) == ["2, 0: 1 0.1000 3.0000 8.1000"]
+}
+
+test "a table of 400 cells is tested within strata, and a larger one isn't" {
+  largest = by_site(List.filled(2, List.filled(20, List.filled(20, 5))))
+  expect summary(largest, 9) == "chi_square 0.000000, df 361, p 1.000000000"
+  expect largest.warnings.is_empty()
+  too_large = by_site(List.filled(2, List.filled(21, List.filled(20, 5))))
+  expect too_large.pooled is none
+}
+
+test "a single stratum can be tested exactly whenever the whole table can" {
+  report = by_site([[[1, 3, 10, 6], [2, 3, 10, 7], [1, 6, 14, 12], [0, 1, 9, 11]]])
+  expect report.pooled?.test.method == :exact
+    and report.pooled?.test.p_value == report.test?.p_value
+}
