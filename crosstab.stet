@@ -90,6 +90,12 @@ pub type Warning<Row: Key, Column: Key> =
   // Some strata agree with the whole table's odds ratio, but the pooled one is on the other side
   // of 1.
   | reversed_on_balance
+  // The whole table is associated, but there's no evidence of that within strata.
+  | explained_by_strata
+  // There's an association within strata, but no evidence of one in the whole table.
+  | hidden_by_strata
+  // The whole table has a test, but there's none within strata to confirm its verdict.
+  | untested_within_strata
 
 // In the whole table, `row` falls in `column` more often, or less often, than `other_row` does. If
 // that's none, it's compared with all the other rows together.
@@ -190,6 +196,11 @@ pub fn analyze_by_stratum<Record: Any, Row: Key + Copy + Shown, Column: Key + Co
     result.tables(),
   )
   claim flags_the_balance(result.warnings, result.pooled, result.counts)
+  claim result.explains_an_unconfirmed_verdict()
+  claim if result.warnings.is_empty() and result.test is not none {
+    result.pooled?.verdict == result.verdict
+  }
+
   claim if result.is_textbook_paradox() {
     any warning in result.warnings { warning is :reversed(_) }
   }
@@ -198,6 +209,10 @@ pub fn analyze_by_stratum<Record: Any, Row: Key + Copy + Shown, Column: Key + Co
   var report = report_on_whole(counted, records.size, options)
   report.pooled = pool(counted, options)
   report.warnings.append(warnings_from_strata(counted, report.pooled))
+  if doubt_about<Row, Column>(report.verdict, report.pooled?.verdict) is some(doubt) {
+    report.warnings.push(doubt)
+  }
+
   report.strata = layers_of(counted.strata, take counted.layers, options)
   proof textbook_is_paradox(report.counts, report.tables())
   report
@@ -297,6 +312,16 @@ fn warnings_from_strata<Row: Key + Copy, Column: Key + Copy, Stratum: Key>(
   }
 
   warnings
+}
+
+// Says why the test within strata doesn't confirm the whole table's verdict, if it doesn't.
+fn doubt_about<Row: Key, Column: Key>(whole: Verdict, within: Verdict?) -> Warning<Row, Column>? {
+  match (whole, within) {
+    (:associated, some(:no_evidence)) => :explained_by_strata
+    (:no_evidence, some(:associated)) => :hidden_by_strata
+    (:associated | :no_evidence, none) => :untested_within_strata
+    else => none
+  }
 }
 
 fn effect_of<Row: Key + Copy, Column: Key + Copy>(

@@ -31,6 +31,20 @@ pub spec fn Report.pooled_heeds_small_counts(self, options: Options) -> Bool {
     and (across.test.method == :rough_chi_square) == @warnings.has(:pooled_over_budget)
 }
 
+// A verdict that the test within strata doesn't confirm has the one warning that says why, after
+// any others. Any other verdict has none of the three.
+pub spec fn Report.explains_an_unconfirmed_verdict(self) -> Bool {
+  within = @pooled?.verdict
+  @warnings.has(:explained_by_strata) == (@verdict == :associated and within == :no_evidence)
+    and @warnings.has(:hidden_by_strata) == (@verdict == :no_evidence and within == :associated)
+    and @warnings.has(:untested_within_strata) == (@test is not none and @pooled is none)
+    and every at, warning in @warnings {
+      if warning is :explained_by_strata | :hidden_by_strata | :untested_within_strata {
+        at == @warnings.size - 1
+      }
+    }
+}
+
 // A verdict of association needs a p-value that's at or below the significance level, give or take
 // rounding.
 pub spec fn follows_from(verdict: Verdict, test: Test?, significance: F64) -> Bool {

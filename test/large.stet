@@ -70,7 +70,7 @@ fn main() {
   check(sparse.warnings.has(:over_budget), "a huge sparse table exceeds the budget")
 
   wide = timed("2 by 50,000", visits(100_000, 2, 50_000, 1))
-  check(wide.warnings == [:over_budget], "a wide table exceeds the budget")
+  check(wide.warnings == [:over_budget, :untested_within_strata], "a wide table exceeds the budget")
 
   tangled = timed("2 by 60", visits(540, 2, 60, 1))
   check(

@@ -51,6 +51,15 @@ test "the warnings about the pooled result say what's wrong" {
   expect "{Warning<Int, Int>.reversed_on_balance}".ends_with("points against the overall one")
 }
 
+test "the warnings about an unconfirmed verdict say why" {
+  expect "{Warning<Int, Int>.explained_by_strata}"
+    == "there's no evidence of the association within strata, so the strata may explain it"
+  expect "{Warning<Int, Int>.hidden_by_strata}"
+    == "there's an association within strata that the whole table hides"
+  expect "{Warning<Int, Int>.untested_within_strata}"
+    == "there's no test within strata, so the verdict ignores them"
+}
+
 test "every warning is printed" {
   printed = "{by_site([[[1, 0], [3, 1]], [[1, 3], [0, 1]]], Options { exact_budget: 0 })}"
   expect printed.count("\nWarning: ") == 3

@@ -38,13 +38,13 @@ test "Berkeley: two departments agree with the whole table, but on balance it's 
 
   // Swapping the rows takes the overall odds ratio from above 1 to below it.
   report = by_site(each(departments, departments.map(rows => rows.reversed())))
-  expect report.warnings == [:reversed_on_balance]
+  expect report.warnings == [:reversed_on_balance, :explained_by_strata]
   expect report.verdict == :associated and report.pooled?.verdict == :no_evidence
 }
 
 test "an effect that the strata explain away isn't reversed, but has no pooled evidence" {
   report = by_site([[[90, 10], [9, 1]], [[1, 9], [10, 90]]])
-  expect report.verdict == :associated and report.warnings.is_empty()
+  expect report.verdict == :associated and report.warnings == [:explained_by_strata]
   expect report.pooled?.odds_ratio?.estimate == 1.0 and report.pooled?.verdict == :no_evidence
 }
 
@@ -77,7 +77,8 @@ test "nothing is pooled when each stratum has only one row" {
 test "a pooled test that exceeds its budget leaves its own warning" {
   report =
     by_site([[[2, 1], [1, 2]], [[20, 0], [0, 0]], [[0, 0], [0, 20]]], Options { exact_budget: 1 })
-  expect report.test?.method == :chi_square and report.warnings == [:pooled_over_budget]
+  expect report.test?.method == :chi_square
+    and report.warnings == [:pooled_over_budget, :explained_by_strata]
 }
 
 test "a warning of reversal doesn't crowd out the warnings of rough p-values" {

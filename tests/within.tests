@@ -27,6 +27,7 @@ test "three groups whose whole gap comes from the site" {
   expect report.verdict == :associated and pooled_of(report).verdict == :no_evidence
   expect summary(report, 9) == "exact 0.000000, df 2, p 1.000000000"
   expect pooled_of(report).odds_ratio is none and cells(report).is_empty()
+  expect report.warnings == [:explained_by_strata]
   expect by_site(sites, Options { min_expected: 4 }).pooled?.test.method == :chi_square
 }
 
@@ -35,6 +36,8 @@ test "three groups whose gap the whole table hides" {
   expect report.verdict == :no_evidence
   expect summary(report, 8) == "chi_square 13.531395, df 2, p 0.00115264"
   expect cells(report) == ["0, 0: 58 46.8235 3.0777 2.6678", "1, 1: 58 46.8235 3.0777 2.6678"]
+  expect report.warnings
+    is [:reversed(_), :reversed(_), :reversed(_), :reversed(_), :reversed(_), :hidden_by_strata]
 }
 
 test "three groups and three choices that are associated either way" {
@@ -70,6 +73,15 @@ test "one rare group makes the test exact" {
   expect report.verdict == :no_evidence
   expect summary(report, 8) == "exact 12.960000, df 2, p 0.00940542"
   expect cells(report) == ["2, 0: 1 0.1000 3.0000 8.1000"]
+  expect report.warnings == [:hidden_by_strata]
+}
+
+test "a verdict that no stratum can confirm has a warning, and an untestable table has none" {
+  sites: List<List<List<Int>>> = [[[30, 10], [0, 0]], [[0, 0], [10, 30]]]
+  (both, first) = (by_site(sites), by_site(sites[..1]))
+  expect both.verdict == :associated and both.pooled is none
+  expect both.warnings == [:untested_within_strata]
+  expect first.verdict == :untestable and first.warnings.is_empty()
 }
 
 test "a table of 400 cells is tested within strata, and a larger one isn't" {
@@ -77,7 +89,7 @@ test "a table of 400 cells is tested within strata, and a larger one isn't" {
   expect summary(largest, 9) == "chi_square 0.000000, df 361, p 1.000000000"
   expect largest.warnings.is_empty()
   too_large = by_site(List.filled(2, List.filled(21, List.filled(20, 5))))
-  expect too_large.pooled is none
+  expect too_large.pooled is none and too_large.warnings == [:untested_within_strata]
 }
 
 test "a single stratum can be tested exactly whenever the whole table can" {
