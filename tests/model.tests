@@ -1,6 +1,6 @@
 // Compares whole reports with slow answers that are worked out straight from the records.
 
-import crosstab { Options, Report }
+import crosstab { Cell, Options, Report }
 import random
 import ../core/helpers { choose }
 import ./samples { Answer, answers_of, by_site }
@@ -135,5 +135,69 @@ test "both verdicts turn at the true p-value, in every small two-by-two table" {
     expect at.verdict == :associated and at.pooled?.verdict == :associated
     below = by_site([[[a, b], [c, d]]], Options { significance: p_value * (1.0 - 1e-8) })
     expect below.verdict == :no_evidence and below.pooled?.verdict == :no_evidence
+  }
+}
+
+test "swapping rows and columns, or renaming the sites, leaves the test within strata" {
+  var rng = random.new(6)
+  for _ in 0..200 {
+    answers = drawn_answers(edit rng)
+    test = report_of(answers).pooled?.test else continue
+    swapped =
+      crosstab.analyze_by_stratum(answers, one => one.choice, one => one.group, one => -one.site)
+    expect swapped.pooled?.test is some(other)
+      and other.method == test.method
+      and other.degrees_of_freedom == test.degrees_of_freedom
+      and other.statistic.is_near(test.statistic, 1e-9)
+      and other.p_value.is_near(test.p_value, 1e-12)
+  }
+}
+
+test "the cells most responsible within strata are those that the records give" {
+  var rng = random.new(7)
+  for _ in 0..200 {
+    answers = drawn_answers(edit rng)
+    report = report_of(answers)
+    listed = report.pooled?.most_responsible else continue
+    cells = report.rows.flat_map(
+      group => report.columns.map(choice => cell_within_sites(answers, group, choice))
+    )
+    half = cells.sum(cell => cell.contribution) / 2.0
+    for cell in cells {
+      larger = cells.filter(other => other.contribution > cell.contribution + 1e-12)
+      found = listed.first_where(other => other.row == cell.row and other.column == cell.column)
+      expect (found is not none) == (larger.sum(other => other.contribution) < half - 1e-12)
+      if found is some(named) {
+        expect named.observed == cell.observed and named.expected.is_near(cell.expected, 1e-9)
+        expect named.residual.is_near(cell.residual, 1e-9)
+        expect named.contribution.is_near(cell.contribution, 1e-9)
+      }
+    }
+
+    expect listed == listed.sorted_by(cell => -cell.contribution)
+  }
+}
+
+fn cell_within_sites(answers: [Answer], group: Int, choice: Int) -> Cell<Int, Int> {
+  var expected = 0.0, variance = 0.0
+  for _, site in answers.group_by(one => one.site) {
+    n = F64(site.size)
+    (in_row, in_column) = (F64(site.count(one => one.group == group)) / n, share(site, choice))
+    expected += n * in_row * in_column
+    if n > 1.0 {
+      variance += n * n / (n - 1.0) * in_row * (1.0 - in_row) * in_column * (1.0 - in_column)
+    }
+  }
+
+  observed = answers.count(one => one.group == group and one.choice == choice)
+  excess = F64(observed) - expected
+  contribution = if expected == 0.0 { 0.0 } else { excess * excess / expected }
+  Cell {
+    row: group,
+    column: choice,
+    observed,
+    expected,
+    residual: excess / variance.sqrt(),
+    contribution,
   }
 }
