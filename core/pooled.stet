@@ -19,7 +19,8 @@ pub fn test_strata(layers: [Counts], options: Options) -> Test? {
   claim if result is some(test) { suits_strata(test, layers, options) }
 
   // A single row or column leaves only one possible table, which says nothing.
-  tables = layers.filter(layer => has_two(layer.row_totals) and has_two(layer.column_totals))
+  tables = layers.filter(layer => is_informative(layer))
+  prove identical(tables, informative(layers))
   if tables.is_empty() { return none }
   Statistic { value, degrees_of_freedom } = statistic(tables)
   approximate = chi_square_test(value, degrees_of_freedom)
@@ -34,11 +35,20 @@ pub fn test_strata(layers: [Counts], options: Options) -> Test? {
   Test { ..approximate, method: :exact, p_value }
 }
 
-fn has_two(totals: [Size]) -> Bool { totals.count(total => total != 0) >= 2 }
+fn is_informative(layer: Counts) -> Bool {
+  claim result == (has_two(layer.row_totals) and has_two(layer.column_totals))
+
+  layer.row_totals.count(total => total > 0) > 1
+    and layer.column_totals.count(total => total > 0) > 1
+}
 
 // Returns the chance, given each table's margins, of a summed table that's no more likely than the
 // observed one. The general method would do for the special cases too, but takes far more steps.
 fn exact_p_value(tables: [Counts], steps: Size) -> F64 fails OverBudget {
+  claim before exact_two_by_two(_, given) { given == steps }
+  claim before fisher.p_value(_, given) { given == steps }
+  claim before summed.p_value(_, given) { given == steps }
+
   if tables[0].is_two_by_two() { return exact_two_by_two(tables, steps) }
   if tables.size == 1 { return fisher.p_value(tables[0], steps) }
   summed.p_value(tables, steps)
@@ -89,11 +99,10 @@ fn chance_of_both(first: F64, second: F64) -> F64 { first * second }
 
 // The strata that have records in at least two rows and two columns.
 pub spec fn informative(layers: [Counts]) -> [Counts] {
-  layers.filter(
-    layer => layer.row_totals.count(total => total > 0) >= 2
-      and layer.column_totals.count(total => total > 0) >= 2
-  )
+  layers.filter(layer => has_two(layer.row_totals) and has_two(layer.column_totals))
 }
+
+spec fn has_two(totals: [Size]) -> Bool { totals.count(total => total > 0) >= 2 }
 
 // The test is the chi-square one just if expected counts are large enough. Otherwise it's exact, or
 // else it's marked as rough and the exact test exceeds its budget.

@@ -12,7 +12,11 @@ pub fn has_room_to_vary(tables: [Counts], height: Size, width: Size, min_expecte
   claim result == together_expect(tables, height, width, min_expected)
 
   for lower in 0..height {
+    invariant together_expect(tables, lower, width, min_expected)
+
     for upper in 0..lower {
+      invariant every done in 0..upper { rows_expect(tables, done, lower, width, min_expected) }
+
       if not rows_have_room(tables, upper, lower, width, min_expected) { return false }
     }
   }
@@ -27,16 +31,25 @@ fn rows_have_room(
   width: Size,
   min_expected: Size,
 ) -> Bool {
-  // Most tiny strata lack one of the rows, and leaving them out once saves most of the work.
-  var with_rows = List<Size>()
-  for at, counts in tables {
-    if counts.row_totals[upper] > 0 and counts.row_totals[lower] > 0 { with_rows.push(at) }
+  proved require every counts in tables {
+    upper < lower < counts.row_totals.size and counts.column_totals.size == width
   }
 
+  claim result == rows_expect(tables, upper, lower, width, min_expected)
+
+  // Most tiny strata lack one of the rows, and leaving them out once saves most of the work.
+  bands = tables.filter_map(counts => Band.of(counts, upper, lower))
   for right in 0..width {
+    invariant rows_expect(tables, upper, lower, right, min_expected)
+
     for left in 0..right {
-      smallest =
-        with_rows.filter_map(at => smallest_expected(tables[at], upper, lower, left, right))
+      invariant every done in 0..left {
+        is_enough(least_in_each(tables, upper, lower, done, right), min_expected)
+      }
+
+      smallest = bands.filter_map(band => band.smallest_expected(left, right))
+      proof bands_lose_nothing(tables, upper, lower, left, right)
+      prove smallest == least_in_each(tables, upper, lower, left, right)
       if not smallest.is_empty() and not add_up_to_at_least(smallest, min_expected) { return false }
     }
   }
@@ -44,18 +57,21 @@ fn rows_have_room(
   true
 }
 
-// This is none if the table lacks one of the rows or columns.
-fn smallest_expected(
-  counts: Counts,
-  upper: Size,
-  lower: Size,
-  left: Size,
-  right: Size,
-) -> Fraction? {
-  row = min(counts.row_totals[upper], counts.row_totals[lower])
-  column = min(counts.column_totals[left], counts.column_totals[right])
-  if row == 0 or column == 0 { return none }
-  Fraction { top: i128(row) * column, bottom: counts.total }
+// The margins that decide the smallest expected counts in two rows of a table.
+data Band { smaller_row: Size, column_totals: List<Size>, total: Size } where total > 0
+
+// This is none if the table lacks one of the rows.
+fn Band.of(counts: Counts, upper: Size, lower: Size) -> Band? {
+  smaller_row = min(counts.row_totals[upper], counts.row_totals[lower])
+  if smaller_row == 0 { return none }
+  Band { smaller_row, column_totals: counts.column_totals, total: counts.total }
+}
+
+// This is none if the table lacks one of the columns.
+fn Band.smallest_expected(self, left: Size, right: Size) -> Fraction? {
+  smaller_column = min(@column_totals[left], @column_totals[right])
+  if smaller_column == 0 { return none }
+  Fraction { top: i128(@smaller_row) * smaller_column, bottom: @total }
 }
 
 // Take any two rows and two columns that some table has all of. Across the tables that do, the
@@ -99,4 +115,21 @@ spec fn least_of_four_cells(
   (x, y) = (try counts.column_totals.get(left), try counts.column_totals.get(right))
   if a == 0 or b == 0 or x == 0 or y == 0 { return none }
   Fraction { top: min(min(a * x, a * y), min(b * x, b * y)), bottom: counts.total }
+}
+
+proof fn bands_lose_nothing(tables: [Counts], upper: Size, lower: Size, left: Size, right: Size) {
+  require every counts in tables {
+    upper < lower < counts.row_totals.size and left < right < counts.column_totals.size
+  }
+
+  claim tables
+      .filter_map(counts => Band.of(counts, upper, lower))
+      .filter_map(band => band.smallest_expected(left, right))
+    == least_in_each(tables, upper, lower, left, right)
+
+  if tables.last() is some(last) {
+    bands_lose_nothing(tables[..tables.size - 1], upper, lower, left, right)
+    prove Band.of(last, upper, lower)?.smallest_expected(left, right)
+      == least_of_four_cells(last, upper, lower, left, right)
+  }
 }

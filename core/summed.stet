@@ -7,7 +7,7 @@ import ./fisher { tie_tolerance }
 import ./hypergeometric { Draw }
 
 // The extra steps that it costs to store a table, so that the budget limits memory as well as time.
-const storage_steps = 8
+const storage_steps = 4
 
 // A table is packed into a few words, with each cell as a digit. A digit has room for the most that
 // all the strata could put in its cell, so adding the words adds the tables.
@@ -51,6 +51,10 @@ type Chances = Map<List<Int>, F64>
 pub fn p_value(tables: [Counts], steps: Size) -> F64 fails OverBudget {
   require not tables.is_empty()
 
+  // Every table that's listed or summed is paid for.
+  claim if succeeds { add_chance.calls.size <= steps }
+  claim if fails { add_chance.calls.size <= steps }
+
   packing = Packing.of(tables)
   var budget = Budget { steps }
   var chances: Chances = Map.of_pairs([(packing.sum_of([]), 1.0)])
@@ -67,6 +71,8 @@ pub fn p_value(tables: [Counts], steps: Size) -> F64 fails OverBudget {
 
 // Returns the chances of the sum of two independent tables.
 fn added(so_far: Chances, outcomes: Chances, edit budget: Budget) -> Chances fails OverBudget {
+  claim add_chance.calls.size + budget.steps <= old budget.steps
+
   var sums: Chances = Map(), words = List<Int>()
   for outcome, outcome_chance in outcomes {
     for before, chance in so_far {
@@ -81,15 +87,16 @@ fn added(so_far: Chances, outcomes: Chances, edit budget: Budget) -> Chances fai
 
 fn record(edit chances: Chances, words: [Int], chance: F64, edit budget: Budget) fails OverBudget {
   require not words.is_empty()
+  claim add_chance.calls.size + budget.steps <= old budget.steps
 
   budget.spend(words.size)
-  if edit chances.get(words) is some(known) {
-    known += chance
-  } else {
-    budget.spend(storage_steps)
-    chances[words] = chance
-  }
+  if edit chances.get(words) is some(known) { return add_chance(edit known, chance) }
+  budget.spend(storage_steps)
+  add_chance(edit chances.get_or_insert(words, 0.0), chance)
 }
+
+// Different ways to reach a table exclude each other.
+fn add_chance(edit total: F64, chance: F64) { total += chance }
 
 // A table that's being filled in, down each column, and what's left of its margins.
 data Partial { left_in_rows: List<Size>, left_in_columns: List<Size>, words: List<Int> }
@@ -97,6 +104,8 @@ data Cell { row: Size, column: Size, digit: Digit }
 
 // Returns the chance of each table that has these margins.
 fn outcomes_of(counts: Counts, packing: Packing, edit budget: Budget) -> Chances fails OverBudget {
+  claim add_chance.calls.size + budget.steps <= old budget.steps
+
   var cells = List<Cell>(), outcomes: Chances = Map()
   for column, in_column in counts.column_totals {
     for row, in_row in counts.row_totals {
@@ -124,6 +133,9 @@ fn Partial.finish(
   edit outcomes: Chances,
   edit budget: Budget,
 ) fails OverBudget {
+  claim add_chance.calls.size + budget.steps <= old budget.steps
+  decreases cells.size
+
   cell = cells.first() else return record(edit outcomes, @words, ln_chance.exp(), edit budget)
   draw = Draw {
     marked: @left_in_rows[cell.row],
@@ -134,6 +146,8 @@ fn Partial.finish(
   for count in draw.fewest()..draw.most() + 1 {
     budget.spend(1)
     @place(cell, count)
+
+    // allow(deep-input): there's one level for each cell, and a pooled table has at most 400.
     @finish(cells[1..], ln_chance + draw.ln_chance(count), edit outcomes, edit budget)
     @place(cell, -count)
   }
