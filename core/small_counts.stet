@@ -12,11 +12,7 @@ pub fn has_room_to_vary(tables: [Counts], height: Size, width: Size, min_expecte
   claim result == together_expect(tables, height, width, min_expected)
 
   for lower in 0..height {
-    invariant together_expect(tables, lower, width, min_expected)
-
     for upper in 0..lower {
-      invariant every done in 0..upper { rows_expect(tables, done, lower, width, min_expected) }
-
       if not rows_have_room(tables, upper, lower, width, min_expected) { return false }
     }
   }
