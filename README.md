@@ -1,5 +1,5 @@
 # crosstab
-Does the choice that people make depend on the group that they belong to? This package counts your records into a table, picks a chi-square or an exact test, and tells you the verdict and the cells most responsible. Give it a third category, such as the site, and it warns you when that reverses the apparent effect.
+Does the choice that people make depend on the group that they belong to? This package counts your records into a table, picks a chi-square or an exact test, and tells you the verdict and the cells most responsible. Give it a third category, such as the site, and it tests within that too, and warns you when it reverses, explains or hides an effect.
 
 Add it with `stet add PATH/TO/crosstab stats/crosstab`, and then:
 
@@ -38,6 +38,14 @@ That prints `Rome, coffee: 6, not 2.625` and `York, coffee: 0, not 3.375`. A cat
       pooled across strata: 0.691 (0.437 to 1.09)
     Within strata: no evidence of an association (chi-square = 2.43, df = 1, p = 0.119)
 
+## Which verdict answers which question
+| Your question | The verdict |
+|-|-|
+| Do the groups choose differently overall, for whatever reason? | `report.verdict`, which ignores the strata |
+| Do they choose differently within the same stratum, such as at the same site? | `report.pooled?.verdict` |
+
+If you give strata and the second doesn't confirm the first, a warning says why. **Only a table of up to 400 cells** (rows × columns) is tested within strata, and only if some stratum has records in at least two rows and two columns. That test adds up the strata's effects, so opposite ones can cancel.
+
 ## The report
 | Field | What it holds |
 |-|-|
@@ -47,7 +55,9 @@ That prints `Rome, coffee: 6, not 2.625` and `York, coffee: 0, not 3.375`. A cat
 | `most_responsible` | The fewest cells that make up half of the chi-square statistic, and any that tie with them. `report.cell(row, column)` looks up any cell. |
 | `odds_ratio` | For a two-by-two table, the odds of the first column in the first row over those in the second. |
 | `strata` | Each stratum's own table and odds ratio. |
-| `pooled` | For a two-by-two table with strata, the Mantel-Haenszel odds ratio, and a verdict within the strata by the Cochran-Mantel-Haenszel test or its exact form. |
+| `pooled` | The `verdict` and `test` within strata, by the generalized Cochran-Mantel-Haenszel test with no continuity correction, or its exact form. Strata that lack categories can leave it fewer degrees of freedom than the whole table has. |
+| `pooled.most_responsible` | The same kind of list within strata, where a cell's expected count is the sum of those in each stratum. The cells make up half of all the contributions, which don't add up to the pooled statistic. |
+| `pooled.odds_ratio` | The Mantel-Haenszel odds ratio, which is none unless the table is two by two. |
 | `warnings` | See below. |
 
 | Warning | What it means |
@@ -55,6 +65,9 @@ That prints `Rome, coffee: 6, not 2.625` and `York, coffee: 0, not 3.375`. A cat
 | `:over_budget`, `:pooled_over_budget` | Expected counts are small and the exact test exceeded its budget, so that p-value is a rough chi-square one. Raise the budget, or merge rare categories. |
 | `:reversed(effect)` | Overall, one row falls in a column more or less often than another row, or than all the rest. Yet some stratum shows the opposite, and none agrees. Effects compare rows, so put the groups in the rows. |
 | `:reversed_on_balance` | Some strata agree with the overall odds ratio, but the pooled one is on the other side of 1. |
+| `:explained_by_strata` | The whole table is `:associated`, but there's no evidence of that within strata, so they may explain it. |
+| `:hidden_by_strata` | There's an association within strata, but no evidence of one in the whole table. |
+| `:untested_within_strata` | You gave strata and the whole table has a test, but `pooled` is none, so the verdict ignores them. |
 
 Reversals go by direction alone, so a large, sparse table will have many by chance. Intervals are large-sample ones, and with small counts they can disagree with the exact test, which is the one to trust.
 
@@ -68,24 +81,28 @@ Both functions take options last, as in `crosstab.Options { significance: 0.01 }
 
 Counting takes one pass, at millions of records a second. Memory grows with rows × columns × strata, and the search for reversals with rows² × columns × strata, which no budget limits. So don't use an id as a row. A table of 50 by 50 in 50,000 strata takes about 40 seconds and a gigabyte.
 
+With a million records in 1,000 strata, a report on a 10 by 10 table takes well under a second, and one on 20 by 20 about a second, plus any exact test. The same 20 by 20 table in 50,000 strata takes about 12 seconds and 500 megabytes.
+
 ## What's proved
 - **Counts.** Each cell holds exactly the number of records with its categories. The cells add up to the margins and to the number of records used, the strata add up to the whole table, and the records used and skipped add up to all of them.
 - **Categories.** Each row, column and stratum is listed once, and has a record.
 - **The choice of test.** A table gets a test just if it has two rows and two columns. The method is `:chi_square` just if no expected count is below `min_expected`. Otherwise the p-value is the exact test's, or else that test gives up on your budget and the method is `:rough_chi_square`. There's an `:over_budget` warning in that case, and in no other.
-- **The pooled test.** A two-by-two table gets one just if some stratum has both rows and both columns. The same rule holds for it and `:pooled_over_budget`, but what's compared with `min_expected` is the exact sum of each stratum's smallest expected count.
+- **The pooled test.** A table gets one just if it has up to 400 cells, and some stratum has two rows and two columns. The same rule holds for it and `:pooled_over_budget`, but what's compared with `min_expected` is an exact sum for each two rows and two columns that some stratum has all of. It adds up the smallest of their four expected counts in each such stratum.
 - **Verdicts.** The whole table's verdict and the pooled one are each `:associated` just if their own p-value is at or below `significance`, with one part in a billion allowed for rounding.
+- **Unconfirmed verdicts.** With strata, `:explained_by_strata`, `:hidden_by_strata` and `:untested_within_strata` are each given just in the case that's listed above, once, and after any other warning. So a tested table with no warnings has the same verdict within its strata.
 - **Odds ratios.** The whole table's, each stratum's and the pooled one are each worked out from their own tables, with your `significance`.
-- **Reversals.** Every effect that some stratum points against, and none with, gets a `:reversed` warning that names it or its mirror image, and no other effect does. `:reversed_on_balance` is given just if there's no such warning, and the reported pooled ratio is on the other side of 1 from the whole table's, by more than one part in a billion. `analyze` gives neither warning, and nothing pooled.
-- **The budget.** Fisher's test makes no more edges and paths, which are the partial tables that it stores, than its budget has steps. The pooled exact test multiplies no more pairs of chances than that.
+- **Reversals.** Every effect that some stratum points against, and none with, gets a `:reversed` warning that names it or its mirror image, and no other effect does. `:reversed_on_balance` is given just if there's no such warning, and the reported pooled ratio is on the other side of 1 from the whole table's, by more than one part in a billion. `analyze` gives no warning but `:over_budget`, and nothing pooled.
+- **The budget.** Fisher's test makes no more edges and paths, which are the partial tables that it stores, than its budget has steps. Within strata, the exact test of a two-by-two table multiplies no more pairs of chances than that. That of a larger table lists and sums no more tables than that, or is Fisher's if only one stratum can be tested.
 
 The proofs cover calls that return. They're checked with Ints as the records and categories, for any functions that you pass. They say which calculation each p-value and odds ratio comes from, and stop at its floating-point arithmetic. Nor do they show that an exact test only gives up when it has to.
 
 ## What's only tested
-- The values of p-values, statistics, residuals, odds ratios and intervals, against published examples and high-precision values. Both exact tests are also compared with listing every table.
+- The values of p-values, statistics, residuals, odds ratios and intervals, against published examples and high-precision values. The exact tests are also compared with listing every table.
+- That the pooled degrees of freedom, which are worked out in whole numbers, are the rank of the summed covariance.
 - That no number in a report is NaN.
-- The cells most responsible, against whole-number arithmetic on every small table, and what `report.cell` returns.
+- The cells most responsible, against whole-number arithmetic on every small table, those within strata against the records, and what `report.cell` returns.
 - That an exact test finishes when its budget is enough. That its other work, such as sorting paths, doesn't keep it running on a hard table.
-- That no warning is given twice.
+- That no warning of a reversal or a budget is given twice.
 - The order of the categories, that the order of the records doesn't matter, and how a report prints.
 
 ## What's checked at run time
