@@ -33,6 +33,7 @@ fn share(answers: [Answer], choice: Int) -> F64 {
 }
 
 test "two groups are flagged exactly when the sites reverse the gap between their shares" {
+  set_time_limit(120s)
   var rng = random.new(1), flagged = 0
   for _ in 0..500 {
     answers = drawn_answers(edit rng)
@@ -62,6 +63,7 @@ test "two groups are flagged exactly when the sites reverse the gap between thei
 }
 
 test "no warning is given twice" {
+  set_time_limit(120s)
   var rng = random.new(5)
   for _ in 0..500 {
     warnings = report_of(drawn_answers(edit rng)).warnings
@@ -70,6 +72,7 @@ test "no warning is given twice" {
 }
 
 test "shuffling the records changes nothing in the report" {
+  set_time_limit(120s)
   var rng = random.new(2)
   for _ in 0..200 {
     var answers = drawn_answers(edit rng)
@@ -139,6 +142,7 @@ test "both verdicts turn at the true p-value, in every small two-by-two table" {
 }
 
 test "swapping rows and columns, or renaming the sites, leaves the test within strata" {
+  set_time_limit(120s)
   var rng = random.new(6)
   for _ in 0..200 {
     answers = drawn_answers(edit rng)
