@@ -15,6 +15,7 @@ pub data Statistic { value: F64, degrees_of_freedom: Size }
 // Each table needs records in two rows and two columns.
 pub fn statistic(tables: [Counts]) -> Statistic {
   require not tables.is_empty()
+  claim if tables[0].has_shape(2, 2) { result.degrees_of_freedom == 1 }
 
   if tables[0].is_two_by_two() { return of_two_by_two(tables) }
   (height, width) = (tables[0].height(), tables[0].width())
@@ -31,6 +32,8 @@ pub fn statistic(tables: [Counts]) -> Statistic {
 
 // With only one block, there's nothing to solve.
 fn of_two_by_two(tables: [Counts]) -> Statistic {
+  claim result.degrees_of_freedom == 1
+
   var excess = 0.0, variance = 0.0
   for counts in tables {
     excess += counts.excess(0, 0)

@@ -116,6 +116,7 @@ pub spec fn suits_strata(test: Test, layers: [Counts], options: Options) -> Bool
       options.min_expected,
     )
     and test.degrees_of_freedom == statistic(tables).degrees_of_freedom
+    and (if tables[0].has_shape(2, 2) { test.degrees_of_freedom == 1 })
     and identical(test.statistic, statistic(tables).value)
     and match test.method {
       :exact =>
