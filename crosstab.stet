@@ -292,7 +292,7 @@ fn warnings_from_strata<Row: Key + Copy, Column: Key + Copy, Stratum: Key>(
   across: Pooled<Row, Column>?,
 ) -> List<Warning<Row, Column>> {
   claim flags_the_reversals(result, counted.rows, counted.columns, counted.whole, counted.layers)
-  claim if counted.whole.has_shape(2, 2) or across is none {
+  claim if counted.whole.has_shape(2, 2) or across?.odds_ratio is none {
     flags_the_balance(result, across, counted.whole)
   }
 
