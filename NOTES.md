@@ -17,7 +17,7 @@ None.
 ## Other rules
 - A record without a stratum is left out of the whole table too. A category that only skipped records have gets no row or column.
 - An exact p-value adds up the outcomes that are no more likely than the observed one. Chances within one part in ten million count as tied.
-- In choosing the cells most responsible, amounts within one part in a billion count as equal. A pooled odds ratio that close to 1 points neither way.
+- In choosing the cells most responsible, amounts within one part in a billion count as equal, and rounding may decide the order of cells that tie. A pooled odds ratio that close to 1 points neither way.
 - `:reversed_on_balance` is left out when there's a `:reversed` warning.
 - A table of up to 400 cells is tested within strata just if some stratum has records in two rows and two columns. The degrees of freedom are the true rank of the summed covariance, which rounding never decides.
 - For each two rows and two columns, the pooled test adds up the smallest of their four expected counts in each stratum that has them all, so many tiny strata can still get the chi-square test. A total that equals `min_expected` isn't small. This is stricter than Mantel and Fleiss's criterion.
