@@ -1,7 +1,7 @@
 # Notes
 
 ## Open questions
-None.
+- Do you want an exact test of homogeneity, such as Zelen's, when counts are small? The ticket asks for Breslow and Day's chi-square at any size, but rule 2 forbids an unmarked chi-square p-value for small counts. For now you get the ticket's p-value, marked as rough (rule 11). Rule 2's exact test and budget warning are taken to be for the two tests of association that it names.
 
 ## Rules that must always hold
 1. Every record is counted once, in its own cell, or is reported as skipped. The cells add up exactly to the margins and to the number of records used.
@@ -13,6 +13,8 @@ None.
 7. Each row, column and stratum is listed once, and has a record.
 8. Every verdict follows from its own p-value, and every verdict and interval uses my significance level.
 9. When I give strata, a verdict of `:associated` or `:no_evidence` that the test within them doesn't confirm always has the one warning that says why: `:explained_by_strata`, `:hidden_by_strata` or `:untested_within_strata`. A confirmed verdict has none of the three.
+10. I get `:strata_disagree` just when the homogeneity test's own p-value calls for it at my significance level, once, and it replaces no other warning.
+11. I'm told of small counts in the homogeneity test too. Its method is `:rough_chi_square`, and it prints as rough, just if a fitted count in an informative stratum is below `min_expected`.
 
 ## Other rules
 - A record without a stratum is left out of the whole table too. A category that only skipped records have gets no row or column.
@@ -25,6 +27,8 @@ None.
 - Within strata, a cell's expected count includes the strata that can't be tested. A cell whose excesses cancel exactly is never listed.
 - A stratum with an empty row or column has no odds ratio, and adds nothing to the pooled one.
 - Nothing is added to empty cells. An odds ratio may be 0 or infinite, and then has no interval.
+- Strata that all have the same odds ratio have a homogeneity statistic of exactly 0, and a p-value of 1. That includes a ratio of 0 or infinity, where the formula would divide 0 by 0.
+- A fitted count within one part in a billion of `min_expected` isn't small.
 - A printed report lists the cells most responsible only if their own verdict, the whole table's or the pooled one, is `:associated`.
 - A printed report or warning shows each control character in a category, such as a line break, as U+FFFD. The report's fields keep the category as it is.
 - A text that spells a number is sorted as that number, to at least 15 digits.
