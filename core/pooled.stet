@@ -35,7 +35,7 @@ pub fn test_strata(layers: [Counts], options: Options) -> Test? {
   Test { ..approximate, method: :exact, p_value }
 }
 
-fn is_informative(layer: Counts) -> Bool {
+pub fn is_informative(layer: Counts) -> Bool {
   claim result == (has_two(layer.row_totals) and has_two(layer.column_totals))
 
   layer.row_totals.count(total => total > 0) > 1
