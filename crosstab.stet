@@ -11,6 +11,7 @@ import ./core/association
 import ./core/chi_square
 import ./core/counts
 import ./core/departure { Departure }
+import ./core/homogeneity
 import ./core/odds
 import ./core/pooled
 import ./core/reversal { Comparison }
@@ -60,6 +61,9 @@ pub data Layer<Stratum: Key> { stratum: Stratum, counts: Counts, odds_ratio: Odd
 pub data Pooled<Row: Key, Column: Key> {
   // The Mantel-Haenszel odds ratio, which is none unless the table is two by two.
   odds_ratio: OddsRatio?,
+  // Breslow and Day's test of whether the strata share that ratio. This is none unless the table is
+  // two by two, and at least two strata have records in both rows and both columns.
+  homogeneity: Test?,
   test: Test,
   verdict: Verdict,
   // The fewest cells that make up half of all the contributions, with any ties, largest first. A
@@ -184,6 +188,7 @@ pub fn analyze_by_stratum<Record: Any, Row: Key + Copy + Shown, Column: Key + Co
   claim follows_from(result.verdict, result.test, options.significance)
   claim result.has_its_odds_ratios(options.significance)
   claim result.pooled_heeds_small_counts(options)
+  claim result.has_its_homogeneity_test(options.min_expected)
   claim if result.pooled is some(across) {
     follows_from(across.verdict, across.test, options.significance)
   }
@@ -261,8 +266,14 @@ fn pool<Row: Key + Copy, Column: Key + Copy, Stratum: Key>(
   if whole.height() * whole.width() > max_pooled_cells { return none }
   test = try pooled.test_strata(layers, options)
   spread = odds.normal_spread(options.significance)
+  odds_ratio = if whole.is_two_by_two() { odds.odds_ratio(layers, spread) } else { none }
   Pooled {
-    odds_ratio: if whole.is_two_by_two() { odds.odds_ratio(layers, spread) } else { none },
+    odds_ratio,
+    homogeneity: if odds_ratio is some(ratio) {
+      homogeneity.test_ratios(layers, ratio.estimate, options.min_expected)
+    } else {
+      none
+    },
     test,
     verdict: association.verdict(test, options),
     most_responsible: responsible_within_strata(counted),

@@ -31,6 +31,16 @@ pub spec fn Report.pooled_heeds_small_counts(self, options: Options) -> Bool {
     and (across.test.method == :rough_chi_square) == @warnings.has(:pooled_over_budget)
 }
 
+// A two-by-two table's strata are compared with the pooled odds ratio that's reported. No other
+// table has that test.
+pub spec fn Report.has_its_homogeneity_test(self, min_expected: Size) -> Bool {
+  if @pooled?.odds_ratio is some(ratio) {
+    homogeneity.is_test_of(@pooled?.homogeneity, @tables(), ratio.estimate, min_expected)
+  } else {
+    @pooled?.homogeneity is none
+  }
+}
+
 // A verdict that the test within strata doesn't confirm has the one warning that says why, after
 // any others. Any other verdict has none of the three.
 pub spec fn Report.explains_an_unconfirmed_verdict(self) -> Bool {

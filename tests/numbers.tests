@@ -22,6 +22,9 @@ test "lopsided tables and extreme significance levels give no NaN either" {
     [[[many, 0], [0, many]]],
     [[[1, many], [0, 1]], [[many, 1], [1, 0]]],
     [[[1, 0], [0, 0]], [[0, 0], [0, 1]]],
+    [[[many, 0], [0, many]], [[0, 1], [many, 0]]],
+    [[[9, 0], [2, 7]], [[4, 3], [0, 8]]],
+    [[[0, 9], [7, 2]], [[3, 4], [8, 0]]],
   )
 
   expect is_in_range(by_site(sites, Options { significance: each(1e-320, 1.0 - 1e-16) }))
@@ -35,7 +38,9 @@ fn is_in_range(report: Report<Int, Int, Int>) -> Bool {
       and 0.0 <= cell.contribution < F64.infinity()
       and cell.residual.is_finite()
   })
-    and [report.test, report.pooled?.test].all(test => is_test_in_range(test))
+    and [report.test, report.pooled?.test, report.pooled?.homogeneity].all(
+      test => is_test_in_range(test)
+    )
     and [report.odds_ratio, report.pooled?.odds_ratio].all(ratio => is_ratio_in_range(ratio))
     and report.strata.all(layer => is_ratio_in_range(layer.odds_ratio))
 }

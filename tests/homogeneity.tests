@@ -1,0 +1,76 @@
+// The test of whether the strata share one odds ratio.
+
+import crosstab { Options, Report }
+import ./samples { by_site }
+
+// The test's method, statistic and degrees of freedom.
+fn summary(report: Report<Int, Int, Int>) -> Text {
+  test = report.pooled?.homogeneity else return "none"
+  "{test.method} {test.statistic.to_fixed(6)}, df {test.degrees_of_freedom}"
+}
+
+// Whether the test has this p-value, to six digits.
+fn has_p_value(report: Report<Int, Int, Int>, p_value: F64) -> Bool {
+  report.pooled?.homogeneity is some(test) and test.p_value.is_near(p_value, p_value * 5e-6)
+}
+
+const opposite: List<List<List<Int>>> = [[[80, 20], [20, 80]], [[20, 80], [80, 20]]]
+const unequal: List<List<List<Int>>> = [[[60, 20], [20, 60]], [[50, 30], [30, 50]]]
+
+const departments: List<List<List<Int>>> = [
+  [[512, 313], [89, 19]],
+  [[353, 207], [17, 8]],
+  [[120, 205], [202, 391]],
+  [[138, 279], [131, 244]],
+  [[53, 138], [94, 299]],
+  [[22, 351], [24, 317]],
+]
+
+test "opposite effects that pool to 1" {
+  report = by_site(opposite)
+  expect summary(report) == "chi_square 144.000000, df 1" and has_p_value(report, 3.55296e-33)
+}
+
+test "Berkeley's six departments differ" {
+  report = by_site(departments)
+  expect summary(report) == "chi_square 18.825501, df 5" and has_p_value(report, 0.00207140)
+}
+
+test "without the first department, there's no evidence that they differ" {
+  report = by_site(departments[1..])
+  expect summary(report) == "chi_square 2.558207, df 4" and has_p_value(report, 0.634244)
+}
+
+test "strata can differ while both verdicts are associated" {
+  report = by_site([[[90, 10], [30, 70]], [[20, 40], [100, 120]]])
+  expect summary(report) == "chi_square 56.110810, df 1" and has_p_value(report, 6.84995e-14)
+  expect report.verdict == :associated and report.pooled?.verdict == :associated
+}
+
+test "effects that point the same way can differ, and an uninformative stratum changes nothing" {
+  extra: List<List<List<Int>>> = each([], [[[25, 15], [0, 0]]], [[[2, 0], [1, 0]]])
+  report = by_site(unequal + extra)
+  expect summary(report) == "chi_square 5.784771, df 1" and has_p_value(report, 0.0161656)
+}
+
+test "strata whose odds ratios are both 4" {
+  report = by_site([[[40, 20], [20, 40]], [[80, 20], [30, 30]]])
+  expect summary(report) == "chi_square 0.000000, df 1" and has_p_value(report, 1.0)
+}
+
+test "there's no test of one informative stratum, or of a larger table" {
+  sites: List<List<List<Int>>> = each(
+    [[[30, 10], [10, 30]], [[25, 15], [0, 0]]],
+    [[[20, 10, 10], [10, 20, 10], [10, 10, 20]], [[15, 5, 10], [10, 10, 10], [5, 10, 25]]],
+  )
+
+  report = by_site(sites)
+  expect report.pooled is some(pooled) and pooled.homogeneity is none
+}
+
+test "a small fitted count in any stratum makes the test rough, and leaves its numbers" {
+  sites: List<List<List<Int>>> = [[[3, 0], [0, 3]], [[0, 3], [3, 0]], [[50, 50], [50, 50]]]
+  report = by_site(sites)
+  expect summary(report) == "rough_chi_square 12.000000, df 2" and has_p_value(report, 0.00247875)
+  expect summary(by_site(sites, Options { min_expected: 1 })) == "chi_square 12.000000, df 2"
+}
