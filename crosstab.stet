@@ -94,6 +94,8 @@ pub type Warning<Row: Key, Column: Key> =
   // Some strata agree with the whole table's odds ratio, but the pooled one is on the other side
   // of 1.
   | reversed_on_balance
+  // The test of homogeneity shows that the strata don't share one odds ratio.
+  | strata_disagree
   // The whole table is associated, but there's no evidence of that within strata.
   | explained_by_strata
   // There's an association within strata, but no evidence of one in the whole table.
@@ -157,8 +159,8 @@ pub fn analyze<Record: Any, Row: Key + Copy + Shown, Column: Key + Copy + Shown>
 }
 
 // Does what `analyze` does, and also tests within the strata, warns of effects that they reverse,
-// explain or hide, and pools the odds ratios of a two-by-two table. Effects compare rows, so put
-// the groups in the rows.
+// explain or hide, and pools and compares the odds ratios of a two-by-two table. Effects compare
+// rows, so put the groups in the rows.
 pub fn analyze_by_stratum<Record: Any, Row: Key + Copy + Shown, Column: Key + Copy + Shown, Stratum: Key + Copy + Shown>(
   records: [Record],
   row: pure fn(Record) -> Row?,
@@ -201,6 +203,7 @@ pub fn analyze_by_stratum<Record: Any, Row: Key + Copy + Shown, Column: Key + Co
     result.tables(),
   )
   claim flags_the_balance(result.warnings, result.pooled, result.counts)
+  claim result.flags_disagreement(options.significance)
   claim result.explains_an_unconfirmed_verdict()
   claim if result.warnings.is_empty() and result.test is not none {
     result.pooled?.verdict == result.verdict
@@ -214,6 +217,10 @@ pub fn analyze_by_stratum<Record: Any, Row: Key + Copy + Shown, Column: Key + Co
   var report = report_on_whole(counted, records.size, options)
   report.pooled = pool(counted, options)
   report.warnings.append(warnings_from_strata(counted, report.pooled))
+  if association.verdict(report.pooled?.homogeneity, options) == :associated {
+    report.warnings.push(:strata_disagree)
+  }
+
   if doubt_about<Row, Column>(report.verdict, report.pooled?.verdict) is some(doubt) {
     report.warnings.push(doubt)
   }
@@ -307,7 +314,7 @@ fn warnings_from_strata<Row: Key + Copy, Column: Key + Copy, Stratum: Key>(
     flags_the_balance(result, across, counted.whole)
   }
 
-  claim not result.has(:over_budget)
+  claim not result.has(:over_budget) and not result.has(:strata_disagree)
   claim result.has(:pooled_over_budget) == (across?.test.method == :rough_chi_square)
 
   Tabulation { rows, columns, whole, layers, .. } = counted

@@ -53,6 +53,7 @@ Warning<Row: Key + Shown, Column: Key + Shown> is Shown {
         "the exact test within strata exceeded exact_budget, so its p-value is rough"
       :reversed(effect) => "overall, {effect}, but the strata show the opposite"
       :reversed_on_balance => "the odds ratio pooled across strata points against the overall one"
+      :strata_disagree => "the odds ratios differ between strata, so the pooled one may mislead"
       :explained_by_strata =>
         "there's no evidence of the association within strata, so the strata may explain it"
       :hidden_by_strata => "there's an association within strata that the whole table hides"

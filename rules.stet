@@ -41,6 +41,20 @@ pub spec fn Report.has_its_homogeneity_test(self, min_expected: Size) -> Bool {
   }
 }
 
+// The strata are said to disagree just if their own test's p-value calls for it. Only the warning
+// of an unconfirmed verdict may follow that one, so it's given once.
+pub spec fn Report.flags_disagreement(self, significance: F64) -> Bool {
+  @warnings.has(:strata_disagree)
+      == (@pooled?.homogeneity is some(test) and test.p_value <= significance * (1.0 + 1e-9))
+    and every at, warning in @warnings {
+      if warning is :strata_disagree {
+        every later in at + 1..@warnings.size {
+          @warnings[later] is :explained_by_strata | :hidden_by_strata
+        }
+      }
+    }
+}
+
 // A verdict that the test within strata doesn't confirm has the one warning that says why, after
 // any others. Any other verdict has none of the three.
 pub spec fn Report.explains_an_unconfirmed_verdict(self) -> Bool {

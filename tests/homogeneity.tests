@@ -29,33 +29,40 @@ const departments: List<List<List<Int>>> = [
 test "opposite effects that pool to 1" {
   report = by_site(opposite)
   expect summary(report) == "chi_square 144.000000, df 1" and has_p_value(report, 3.55296e-33)
+  expect report.warnings == [:strata_disagree]
 }
 
 test "Berkeley's six departments differ" {
   report = by_site(departments)
   expect summary(report) == "chi_square 18.825501, df 5" and has_p_value(report, 0.00207140)
+  expect report.warnings == [:reversed_on_balance, :strata_disagree, :explained_by_strata]
 }
 
 test "without the first department, there's no evidence that they differ" {
   report = by_site(departments[1..])
   expect summary(report) == "chi_square 2.558207, df 4" and has_p_value(report, 0.634244)
+  expect report.warnings == [:explained_by_strata]
 }
 
 test "strata can differ while both verdicts are associated" {
   report = by_site([[[90, 10], [30, 70]], [[20, 40], [100, 120]]])
   expect summary(report) == "chi_square 56.110810, df 1" and has_p_value(report, 6.84995e-14)
   expect report.verdict == :associated and report.pooled?.verdict == :associated
+  expect report.warnings == [:strata_disagree]
 }
 
 test "effects that point the same way can differ, and an uninformative stratum changes nothing" {
   extra: List<List<List<Int>>> = each([], [[[25, 15], [0, 0]]], [[[2, 0], [1, 0]]])
   report = by_site(unequal + extra)
   expect summary(report) == "chi_square 5.784771, df 1" and has_p_value(report, 0.0161656)
+  expect report.warnings == [:strata_disagree]
+  expect by_site(unequal + extra, Options { significance: 0.01 }).warnings.is_empty()
 }
 
 test "strata whose odds ratios are both 4" {
   report = by_site([[[40, 20], [20, 40]], [[80, 20], [30, 30]]])
   expect summary(report) == "chi_square 0.000000, df 1" and has_p_value(report, 1.0)
+  expect report.warnings.is_empty()
 }
 
 test "there's no test of one informative stratum, or of a larger table" {
@@ -66,6 +73,7 @@ test "there's no test of one informative stratum, or of a larger table" {
 
   report = by_site(sites)
   expect report.pooled is some(pooled) and pooled.homogeneity is none
+  expect report.warnings.is_empty()
 }
 
 test "a small fitted count in any stratum makes the test rough, and leaves its numbers" {
@@ -73,4 +81,25 @@ test "a small fitted count in any stratum makes the test rough, and leaves its n
   report = by_site(sites)
   expect summary(report) == "rough_chi_square 12.000000, df 2" and has_p_value(report, 0.00247875)
   expect summary(by_site(sites, Options { min_expected: 1 })) == "chi_square 12.000000, df 2"
+  expect report.warnings == [:strata_disagree]
+}
+
+test "the warning turns at the test's own p-value, with a verdict's allowance for rounding" {
+  p_value = by_site(unequal).pooled?.homogeneity?.p_value else panic("both strata are informative")
+  expect by_site(unequal, Options { significance: p_value * each(1.0, 1.0 - 1e-10) }).warnings
+    == [:strata_disagree]
+  expect by_site(unequal, Options { significance: p_value * (1.0 - 1e-8) }).warnings.is_empty()
+}
+
+test "the warning follows those of reversals and budgets, and crowds none out" {
+  sites: List<List<List<Int>>> = [[[39, 1], [60, 40]], [[30, 70], [11, 29]]]
+  expect by_site(sites, Options { min_expected: 100, exact_budget: 0 }).warnings
+    is [:over_budget, :reversed(_), :pooled_over_budget, :strata_disagree, :hidden_by_strata]
+}
+
+test "strata whose odds ratios are all 0, or all infinite, don't disagree" {
+  sites: List<List<List<Int>>> = [[[30, 0], [10, 20]], [[15, 15], [0, 30]]]
+  report = by_site(each(sites, sites.map(rows => rows.reversed())))
+  expect summary(report) == "rough_chi_square 0.000000, df 1" and has_p_value(report, 1.0)
+  expect report.warnings.is_empty()
 }

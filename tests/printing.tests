@@ -49,6 +49,8 @@ test "the warnings about the pooled result say what's wrong" {
     "the exact test within strata exceeded"
   )
   expect "{Warning<Int, Int>.reversed_on_balance}".ends_with("points against the overall one")
+  expect "{Warning<Int, Int>.strata_disagree}"
+    == "the odds ratios differ between strata, so the pooled one may mislead"
 }
 
 test "the warnings about an unconfirmed verdict say why" {

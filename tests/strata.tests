@@ -38,7 +38,7 @@ test "Berkeley: two departments agree with the whole table, but on balance it's 
 
   // Swapping the rows takes the overall odds ratio from above 1 to below it.
   report = by_site(each(departments, departments.map(rows => rows.reversed())))
-  expect report.warnings == [:reversed_on_balance, :explained_by_strata]
+  expect report.warnings == [:reversed_on_balance, :strata_disagree, :explained_by_strata]
   expect report.verdict == :associated and report.pooled?.verdict == :no_evidence
 }
 
