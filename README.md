@@ -36,6 +36,7 @@ That prints `Rome, coffee: 6, not 2.625` and `York, coffee: 0, not 3.375`. A cat
       in large: 0.814 (0.471 to 1.40)
       in small: 0.481 (0.196 to 1.18)
       pooled across strata: 0.691 (0.437 to 1.09)
+      no evidence that the strata differ (chi-square = 0.97, df = 1, p = 0.326)
     Within strata: no evidence of an association (chi-square = 2.43, df = 1, p = 0.119)
 
 ## Which verdict answers which question

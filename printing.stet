@@ -34,6 +34,11 @@ Report<Row: Key + Copy + Shown, Column: Key + Copy + Shown, Stratum: Key + Shown
         lines.push("  pooled across strata: {ratio_text(ratio)}")
       }
 
+      if across.homogeneity is some(test) {
+        doubt = if @warnings.has(:strata_disagree) { "" } else { "no evidence that " }
+        lines.push("  {doubt}the strata differ ({test_text(test)})")
+      }
+
       lines.push("Within strata: {verdict_text(across.verdict, across.test)}")
       if across.verdict == :associated {
         lines.push("Most responsible within strata:")
@@ -102,7 +107,12 @@ table verdict_words(verdict: Verdict) -> Str {
 }
 
 fn verdict_text(verdict: Verdict, test: Test?) -> Text {
-  Test { method, p_value, statistic, degrees_of_freedom } = test else return verdict_words(verdict)
+  found = test else return verdict_words(verdict)
+  "{verdict_words(verdict)} ({test_text(found)})"
+}
+
+fn test_text(test: Test) -> Text {
+  Test { method, p_value, statistic, degrees_of_freedom } = test
   approximate = "chi-square = {statistic.to_fixed(2)}, df = {degrees_of_freedom}"
   source = match method {
     :exact => "exact test"
@@ -111,7 +121,7 @@ fn verdict_text(verdict: Verdict, test: Test?) -> Text {
   }
 
   p = if p_value < 0.0001 { "p < 0.0001" } else { "p = {rounded(p_value)}" }
-  "{verdict_words(verdict)} ({source}, {p})"
+  "{source}, {p}"
 }
 
 fn ratio_text(ratio: OddsRatio?) -> Text {

@@ -47,6 +47,12 @@ fn main() {
     tiny.pooled?.odds_ratio is some(ratio) and ratio.estimate.is_near(1.0, 0.02),
     "tiny strata pool to about 1",
   )
+  check(
+    tiny.pooled?.homogeneity is some(test)
+      and test.method == :rough_chi_square
+      and 0.0 <= test.p_value <= 1.0,
+    "their test of homogeneity is marked as rough",
+  )
 
   survey = timed("10 by 10 in 1,000 strata", visits(1_000_000, 10, 10, 1_000))
   check(

@@ -30,6 +30,12 @@ test "opposite effects that pool to 1" {
   report = by_site(opposite)
   expect summary(report) == "chi_square 144.000000, df 1" and has_p_value(report, 3.55296e-33)
   expect report.warnings == [:strata_disagree]
+  expect "{report}".ends_with("""
+
+      pooled across strata: 1.00 (0.715 to 1.40)
+      the strata differ (chi-square = 144.00, df = 1, p < 0.0001)
+    Within strata: no evidence of an association (chi-square = 0.00, df = 1, p = 1.00)
+    """)
 }
 
 test "Berkeley's six departments differ" {
@@ -42,6 +48,9 @@ test "without the first department, there's no evidence that they differ" {
   report = by_site(departments[1..])
   expect summary(report) == "chi_square 2.558207, df 4" and has_p_value(report, 0.634244)
   expect report.warnings == [:explained_by_strata]
+  expect "{report}".contains(
+    "\n  no evidence that the strata differ (chi-square = 2.56, df = 4, p = 0.634)\n"
+  )
 }
 
 test "strata can differ while both verdicts are associated" {
@@ -63,6 +72,9 @@ test "strata whose odds ratios are both 4" {
   report = by_site([[[40, 20], [20, 40]], [[80, 20], [30, 30]]])
   expect summary(report) == "chi_square 0.000000, df 1" and has_p_value(report, 1.0)
   expect report.warnings.is_empty()
+  expect "{report}".contains(
+    "\n  no evidence that the strata differ (chi-square = 0.00, df = 1, p = 1.00)\n"
+  )
 }
 
 test "there's no test of one informative stratum, or of a larger table" {
@@ -73,7 +85,7 @@ test "there's no test of one informative stratum, or of a larger table" {
 
   report = by_site(sites)
   expect report.pooled is some(pooled) and pooled.homogeneity is none
-  expect report.warnings.is_empty()
+  expect report.warnings.is_empty() and not "{report}".contains("differ")
 }
 
 test "a small fitted count in any stratum makes the test rough, and leaves its numbers" {
@@ -82,6 +94,9 @@ test "a small fitted count in any stratum makes the test rough, and leaves its n
   expect summary(report) == "rough_chi_square 12.000000, df 2" and has_p_value(report, 0.00247875)
   expect summary(by_site(sites, Options { min_expected: 1 })) == "chi_square 12.000000, df 2"
   expect report.warnings == [:strata_disagree]
+  expect "{report}".contains(
+    "\n  the strata differ (rough chi-square = 12.00, df = 2, p = 0.00248)\n"
+  )
 }
 
 test "the warning turns at the test's own p-value, with a verdict's allowance for rounding" {
