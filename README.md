@@ -47,6 +47,11 @@ That prints `Rome, coffee: 6, not 2.625` and `York, coffee: 0, not 3.375`. A cat
 
 If you give strata and the second doesn't confirm the first, a warning says why. **Only a table of up to 400 cells** (rows × columns) is tested within strata, and only if some stratum has records in at least two rows and two columns. That test adds up the strata's effects, so opposite ones can cancel.
 
+## Do the strata share one odds ratio?
+Ask that before you quote the pooled one. `report.pooled?.homogeneity` answers it, by Breslow and Day's chi-square test with Tarone's correction, and you get `:strata_disagree` if its p-value is at or below `significance`. It uses the informative strata, which have records in both rows and both columns. **It's none if the table isn't two by two, or fewer than two strata are informative.** No evidence that the strata differ doesn't show that they agree, since there may be too few records to tell.
+
+The test fits four counts to each stratum's margins and the pooled odds ratio. **It has no exact form here,** so if any of those is below `min_expected`, its method is `:rough_chi_square` and it prints as "rough chi-square", with no warning about a budget. Check the method before you trust it, since many tiny strata can give `:strata_disagree` even when they share a ratio.
+
 ## The report
 | Field | What it holds |
 |-|-|
@@ -59,6 +64,7 @@ If you give strata and the second doesn't confirm the first, a warning says why.
 | `pooled` | The `verdict` and `test` within strata, by the generalized Cochran-Mantel-Haenszel test with no continuity correction, or its exact form. Strata that lack categories can leave it fewer degrees of freedom than the whole table has. |
 | `pooled.most_responsible` | The same kind of list within strata, where a cell's expected count is the sum of those in each stratum. The cells make up half of all the contributions, which don't add up to the pooled statistic. |
 | `pooled.odds_ratio` | The Mantel-Haenszel odds ratio, which is none unless the table is two by two. |
+| `pooled.homogeneity` | The test of whether the strata share that ratio, with one degree of freedom fewer than the informative strata. |
 | `warnings` | See below. |
 
 | Warning | What it means |
@@ -66,6 +72,7 @@ If you give strata and the second doesn't confirm the first, a warning says why.
 | `:over_budget`, `:pooled_over_budget` | Expected counts are small and the exact test exceeded its budget, so that p-value is a rough chi-square one. Raise the budget, or merge rare categories. |
 | `:reversed(effect)` | Overall, one row falls in a column more or less often than another row, or than all the rest. Yet some stratum shows the opposite, and none agrees. Effects compare rows, so put the groups in the rows. |
 | `:reversed_on_balance` | Some strata agree with the overall odds ratio, but the pooled one is on the other side of 1. |
+| `:strata_disagree` | The odds ratios differ between strata, by `pooled.homogeneity`, so the pooled one may mislead. |
 | `:explained_by_strata` | The whole table is `:associated`, but there's no evidence of that within strata, so they may explain it. |
 | `:hidden_by_strata` | There's an association within strata, but no evidence of one in the whole table. |
 | `:untested_within_strata` | You gave strata and the whole table has a test, but `pooled` is none, so the verdict ignores them. |
@@ -76,8 +83,8 @@ Both functions take options last, as in `crosstab.Options { significance: 0.01 }
 
 | Option | Default | What it sets |
 |-|-|-|
-| `significance` | 0.05 | The largest p-value that shows an association. Intervals have a confidence of 1 minus this. |
-| `min_expected` | 5 | The expected count below which the test is exact. |
+| `significance` | 0.05 | The largest p-value that shows an association, or that the strata differ. Intervals have a confidence of 1 minus this. |
+| `min_expected` | 5 | The expected count below which a test is exact, or the test of homogeneity is rough. |
 | `exact_budget` | 20,000,000 | The steps that each exact test may take. The default is up to a few seconds, and some hundreds of megabytes. |
 
 Counting takes one pass, at millions of records a second. Memory grows with rows × columns × strata, and the search for reversals with rows² × columns × strata, which no budget limits. So don't use an id as a row. A table of 50 by 50 in 50,000 strata takes about 40 seconds and a gigabyte.
@@ -92,6 +99,8 @@ With a million records in 1,000 strata, a report on a 10 by 10 table takes well 
 - **Verdicts.** The whole table's verdict and the pooled one are each `:associated` just if their own p-value is at or below `significance`, with one part in a billion allowed for rounding.
 - **Unconfirmed verdicts.** With strata, `:explained_by_strata`, `:hidden_by_strata` and `:untested_within_strata` are each given just in the case that's listed above, once, and after any other warning. So a tested table with no warnings has the same verdict within its strata.
 - **Odds ratios.** The whole table's, each stratum's and the pooled one are each worked out from their own tables, with your `significance`.
+- **The test of homogeneity.** There is one just if there's a pooled odds ratio and at least two informative strata. It's worked out from those strata and that ratio, with one degree of freedom fewer than their number, and it's rough just if some stratum's smallest fitted count is below `min_expected` by more than one part in a billion. Fitting the counts is only tested.
+- **Strata that disagree.** `:strata_disagree` is given just if that test's p-value is at or below `significance`, with a verdict's allowance for rounding. It's given once, after any warning of a reversal or a budget, and it replaces no other warning.
 - **Reversals.** Every effect that some stratum points against, and none with, gets a `:reversed` warning that names it or its mirror image, and no other effect does. `:reversed_on_balance` is given just if there's no such warning, and the reported pooled ratio is on the other side of 1 from the whole table's, by more than one part in a billion. `analyze` gives no warning but `:over_budget`, and nothing pooled.
 - **The budget.** Fisher's test makes no more edges and paths, which are the partial tables that it stores, than its budget has steps. Within strata, the exact test of a two-by-two table multiplies no more pairs of chances than that. That of a larger table lists and sums no more tables than that, or is Fisher's if only one stratum can be tested.
 
@@ -100,6 +109,7 @@ The proofs cover calls that return. They're checked with Ints as the records and
 ## What's only tested
 - The values of p-values, statistics, residuals, odds ratios and intervals, against published examples and high-precision values. The exact tests are also compared with listing every table.
 - That the pooled degrees of freedom, which are worked out in whole numbers, are the rank of the summed covariance.
+- The statistic of homogeneity and its fitted counts, against counts that are fitted by bisection, and that a two-by-two table with an informative stratum always has a pooled odds ratio.
 - That no number in a report is NaN.
 - The cells most responsible, against whole-number arithmetic on every small table, those within strata against the records, and what `report.cell` returns.
 - That an exact test finishes when its budget is enough. That its other work, such as sorting paths, doesn't keep it running on a hard table.
