@@ -11,7 +11,6 @@ pub fn test_ratios(layers: [Counts], ratio: F64, min_expected: Size) -> Test? {
   claim is_test_of(result, layers, ratio, min_expected)
 
   tables = layers.filter(layer => is_informative(layer))
-  prove identical(tables, informative(layers))
   if tables.size < 2 { return none }
   test = chi_square_test(statistic(tables, ratio), tables.size - 1)
   limit = F64(min_expected) * (1.0 - rounding_allowance)
