@@ -1,7 +1,7 @@
 # Notes
 
 ## Open questions
-- Do you want an exact test of homogeneity, such as Zelen's, when counts are small? The ticket asks for Breslow and Day's chi-square at any size, but rule 2 forbids an unmarked chi-square p-value for small counts. For now you get the ticket's p-value, marked as rough (rule 11). Rule 2's exact test and budget warning are taken to be for the two tests of association that it names.
+- Do you want an exact test of homogeneity, such as Zelen's, when counts are small? The ticket asks for Breslow and Day's chi-square at any size, but rule 2 forbids an unmarked chi-square p-value for small counts. For now you get the ticket's p-value, marked as rough (rule 11). It can be far off: a million independent records in 200,000 strata get a false `:strata_disagree`. Rule 2's exact test and budget warning are taken to be for the two tests of association that it names.
 
 ## Rules that must always hold
 1. Every record is counted once, in its own cell, or is reported as skipped. The cells add up exactly to the margins and to the number of records used.
