@@ -95,16 +95,20 @@ With a million records in 1,000 strata, a report on a 10 by 10 table takes well 
 - **Counts.** Each cell holds exactly the number of records with its categories. The cells add up to the margins and to the number of records used, the strata add up to the whole table, and the records used and skipped add up to all of them.
 - **Categories.** Each row, column and stratum is listed once, and has a record.
 - **The choice of test.** A table gets a test just if it has two rows and two columns. The method is `:chi_square` just if no expected count is below `min_expected`. Otherwise the p-value is the exact test's, or else that test gives up on your budget and the method is `:rough_chi_square`. There's an `:over_budget` warning in that case, and in no other.
-- **The pooled test.** A table gets one just if it has up to 400 cells, and some stratum has two rows and two columns. The same rule holds for it and `:pooled_over_budget`, but what's compared with `min_expected` is an exact sum for each two rows and two columns that some stratum has all of. It adds up the smallest of their four expected counts in each such stratum.
+- **The pooled test.** A table gets one just if it has up to 400 cells, and some stratum has records in two rows and two columns. Its method and `:pooled_over_budget` follow the rule above, except in what counts as small. Take any two rows and two columns that some stratum has all of, and add up the smallest of their four expected counts in each such stratum. Counts are small if any of those sums is below `min_expected`.
 - **Verdicts.** The whole table's verdict and the pooled one are each `:associated` just if their own p-value is at or below `significance`, with one part in a billion allowed for rounding.
 - **Unconfirmed verdicts.** With strata, `:explained_by_strata`, `:hidden_by_strata` and `:untested_within_strata` are each given just in the case that's listed above, once, and after any other warning. So a tested table with no warnings has the same verdict within its strata.
 - **Odds ratios.** The whole table's, each stratum's and the pooled one are each worked out from their own tables, with your `significance`.
 - **The test of homogeneity.** There is one just if there's a pooled odds ratio and at least two informative strata. It's worked out from those strata and that ratio, with one degree of freedom fewer than their number, and it's rough just if some stratum's smallest fitted count is below `min_expected` by more than one part in a billion. Fitting the counts is only tested.
 - **Strata that disagree.** `:strata_disagree` is given just if that test's p-value is at or below `significance`, with a verdict's allowance for rounding. It's given once, after any warning of a reversal or a budget, and it replaces no other warning.
-- **Reversals.** Every effect that some stratum points against, and none with, gets a `:reversed` warning that names it or its mirror image, and no other effect does. `:reversed_on_balance` is given just if there's no such warning, and the reported pooled ratio is on the other side of 1 from the whole table's, by more than one part in a billion. `analyze` gives no warning but `:over_budget`, and nothing pooled.
-- **The budget.** Fisher's test makes no more edges and paths, which are the partial tables that it stores, than its budget has steps. Within strata, the exact test of a two-by-two table multiplies no more pairs of chances than that. That of a larger table lists and sums no more tables than that, or is Fisher's if only one stratum can be tested.
+- **Reversals.** An effect gets `:reversed` just if some stratum points against it and none agrees. An effect compares a row with another row, or with all the rest, so one between two of three or more columns isn't covered. The warning may put it the other way round, as in "less common for b than for a".
+- **Reversals on balance.** `:reversed_on_balance` is given just if there's no `:reversed` warning, and the pooled odds ratio is on the other side of 1 from the whole table's, by more than one part in a billion.
+- **Without strata.** `analyze` gives no warning but `:over_budget`, and nothing pooled.
+- **The budget.** An exact test works through no more partial tables, or sums of tables, than `exact_budget`. That limits a count of steps, and not the time or memory that a report takes.
 
-The proofs cover calls that return. They're checked with Ints as the records and categories, for any functions that you pass. They say which calculation each p-value and odds ratio comes from, and stop at its floating-point arithmetic. Nor do they show that an exact test only gives up when it has to.
+**No p-value, statistic or odds ratio is proved to be right.** The proofs say which calculation each one comes from, and what follows from its answer. The calculations themselves are only tested, and so is that an exact test gives up only when it has to.
+
+The proofs cover calls that return. They're checked with Ints as the records and categories, for any functions that you pass.
 
 ## What's only tested
 - The values of p-values, statistics, residuals, odds ratios and intervals, against published examples and high-precision values. The exact tests are also compared with listing every table.
