@@ -118,3 +118,27 @@ test "strata whose odds ratios are all 0, or all infinite, don't disagree" {
   expect summary(report) == "rough_chi_square 0.000000, df 1" and has_p_value(report, 1.0)
   expect report.warnings.is_empty()
 }
+
+const one_way: List<List<Int>> = [[1, 0], [0, 1]]
+const other_way: List<List<Int>> = [[0, 1], [1, 0]]
+
+test "ten matched pairs, five each way, are too rough to tell apart" {
+  report = by_site(List.filled(5, one_way) + List.filled(5, other_way))
+  expect summary(report) == "rough_chi_square 20.000000, df 9" and has_p_value(report, 0.0179124)
+  expect not report.warnings.has(:strata_disagree)
+  expect "{report}".contains(
+    "\n  too rough to tell whether the strata differ (rough chi-square = 20.00, df = 9, p = 0.0179)\n"
+  )
+}
+
+test "thousands of strata that vary as chance would are too many, though no fitted count is small" {
+  var sites = List<List<List<Int>>>()
+  for k, count in [0, 2, 33, 234, 716, 1031, 716, 234, 33, 2] {
+    sites.grow_by(count, [[k, 10 - k], [10 - k, k]])
+  }
+
+  report = by_site(sites)
+  expect summary(report) == "rough_chi_square 3169.600000, df 3000"
+  expect has_p_value(report, 0.0154584)
+  expect not report.warnings.has(:strata_disagree)
+}
