@@ -96,6 +96,8 @@ pub type Warning<Row: Key, Column: Key> =
   | reversed_on_balance
   // The test of homogeneity shows that the strata don't share one odds ratio.
   | strata_disagree
+  // That test's p-value is just as small, but the test is rough, so it may be a false alarm.
+  | strata_may_disagree
   // The whole table is associated, but there's no evidence of that within strata.
   | explained_by_strata
   // There's an association within strata, but no evidence of one in the whole table.

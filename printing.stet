@@ -59,6 +59,8 @@ Warning<Row: Key + Shown, Column: Key + Shown> is Shown {
       :reversed(effect) => "overall, {effect}, but the strata show the opposite"
       :reversed_on_balance => "the odds ratio pooled across strata points against the overall one"
       :strata_disagree => "the odds ratios differ between strata, so the pooled one may mislead"
+      :strata_may_disagree =>
+        "the odds ratios may differ between strata, but the test is too rough to tell"
       :explained_by_strata =>
         "there's no evidence of the association within strata, so the strata may explain it"
       :hidden_by_strata => "there's an association within strata that the whole table hides"

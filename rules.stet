@@ -41,13 +41,16 @@ pub spec fn Report.has_its_homogeneity_test(self, min_expected: Size) -> Bool {
   }
 }
 
-// The strata are said to disagree just if their own test's p-value calls for it. Only the warning
-// of an unconfirmed verdict may follow that one, so it's given once.
+// There's a warning about the strata's ratios just if their own test's p-value calls for one, and a
+// rough test only says that they may disagree. Only the warning of an unconfirmed verdict may
+// follow it, so it's given once.
 pub spec fn Report.flags_disagreement(self, significance: F64) -> Bool {
-  @warnings.has(:strata_disagree)
-      == (@pooled?.homogeneity is some(test) and test.p_value <= significance * (1.0 + 1e-9))
+  is_called_for = @pooled?.homogeneity is some(test) and test.p_value <= significance * (1.0 + 1e-9)
+  is_rough = @pooled?.homogeneity?.method == :rough_chi_square
+  @warnings.has(:strata_disagree) == (is_called_for and not is_rough)
+    and @warnings.has(:strata_may_disagree) == (is_called_for and is_rough)
     and every at, warning in @warnings {
-      if warning is :strata_disagree {
+      if warning is :strata_disagree | :strata_may_disagree {
         every later in at + 1..@warnings.size {
           @warnings[later] is :explained_by_strata | :hidden_by_strata
         }

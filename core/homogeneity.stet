@@ -82,7 +82,8 @@ fn smaller_fitted(diagonal: (F64, F64), others: (F64, F64), ratio: F64) -> F64 {
 }
 
 // There's a test just if two strata are informative, and it's made from those alone. Its p-value is
-// the chi-square one, which is marked as rough just if a fitted count is small.
+// the chi-square one, which is marked as rough just if a fitted count is small, or the strata are
+// too many for their size.
 pub spec fn is_test_of(found: Test?, layers: [Counts], ratio: F64, min_expected: Size) -> Bool {
   tables = informative(layers)
   test = found else return tables.size < 2
@@ -90,9 +91,12 @@ pub spec fn is_test_of(found: Test?, layers: [Counts], ratio: F64, min_expected:
     Fit.of(counts, ratio).smallest < F64(min_expected) * (1.0 - 1e-9)
   }
 
+  has_too_many = tables.sum(counts => 1.0 / F64(counts.total))
+    > F64(test.degrees_of_freedom).sqrt() / 4.0 * (1.0 + 1e-9)
+
   tables.size >= 2
     and test.degrees_of_freedom == tables.size - 1
     and identical(test.statistic, statistic(tables, ratio))
     and test.is_approximate()
-    and test.method == if has_small_count { :rough_chi_square } else { :chi_square }
+    and test.method == if has_small_count or has_too_many { :rough_chi_square } else { :chi_square }
 }

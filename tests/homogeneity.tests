@@ -1,6 +1,7 @@
 // The test of whether the strata share one odds ratio.
 
 import crosstab { Options, Report }
+import random
 import ./samples { by_site }
 
 // The test's method, statistic and degrees of freedom.
@@ -141,4 +142,27 @@ test "thousands of strata that vary as chance would are too many, though no fitt
   expect summary(report) == "rough_chi_square 3169.600000, df 3000"
   expect has_p_value(report, 0.0154584)
   expect not report.warnings.has(:strata_disagree)
+}
+
+// Each row's records fall in the first column by that row's own chance, in tenths.
+fn drawn_site(edit rng: random.Rng, row_size: Size, tenths: [Int]) -> List<List<Int>> {
+  tenths.map(chance => {
+    hits = List.filled_by(row_size, _ => rng.below(10)).count(drawn => drawn < chance)
+    [hits, row_size - hits].list()
+  })
+}
+
+// About 5 trials in 100 should get the warning, and chance alone seldom makes that more than 12.
+test "strata that share a ratio are seldom said to differ, however many and small they are" {
+  set_time_limit(120s)
+  (site_count, row_size) = each((40, 1), (100, 2), (100, 5), (300, 8), (20, 10), (5, 50))
+  tenths = each([5, 5], [7, 4])
+  options = Options { min_expected: each(0, 5) }
+  var rng = random.new(1), alarms = 0
+  for _ in 0..100 {
+    sites = List.filled_by(site_count, _ => drawn_site(edit rng, row_size, tenths))
+    if by_site(sites, options).warnings.has(:strata_disagree) { alarms += 1 }
+  }
+
+  expect alarms <= 12
 }
