@@ -1,7 +1,7 @@
 # Notes
 
 ## Open questions
-- Do you want an exact test of homogeneity, such as Zelen's, when counts are small? The ticket asks for Breslow and Day's chi-square at any size, but rule 2 forbids an unmarked chi-square p-value for small counts. For now you get the ticket's p-value, marked as rough (rule 11). It can be far off: a million independent records in 200,000 strata get a false `:strata_disagree`. Rule 2's exact test and budget warning are taken to be for the two tests of association that it names.
+None.
 
 ## Rules that must always hold
 1. Every record is counted once, in its own cell, or is reported as skipped. The cells add up exactly to the margins and to the number of records used.
@@ -13,8 +13,8 @@
 7. Each row, column and stratum is listed once, and has a record.
 8. Every verdict follows from its own p-value, and every verdict and interval uses my significance level.
 9. When I give strata, a verdict of `:associated` or `:no_evidence` that the test within them doesn't confirm always has the one warning that says why: `:explained_by_strata`, `:hidden_by_strata` or `:untested_within_strata`. A confirmed verdict has none of the three.
-10. I get `:strata_disagree` just when the homogeneity test's own p-value calls for it at my significance level, once, and it replaces no other warning.
-11. I'm told of small counts in the homogeneity test too. Its method is `:rough_chi_square`, and it prints as rough, just if a fitted count in an informative stratum is below `min_expected`.
+10. When the homogeneity test's own p-value calls for a warning at my significance level, I get just one: `:strata_disagree` if the test isn't rough, and `:strata_may_disagree` if it is. Otherwise I get neither. It replaces no other warning.
+11. I'm told when the homogeneity test is rough, and it has no exact form. Its method is `:rough_chi_square`, and it prints as rough, just if a fitted count in an informative stratum is below `min_expected`, or the sum of 1/n over the informative strata exceeds √df / 4 by more than one part in a billion, where n is a stratum's number of records.
 
 ## Other rules
 - A record without a stratum is left out of the whole table too. A category that only skipped records have gets no row or column.

@@ -48,9 +48,13 @@ That prints `Rome, coffee: 6, not 2.625` and `York, coffee: 0, not 3.375`. A cat
 If you give strata and the second doesn't confirm the first, a warning says why. **Only a table of up to 400 cells** (rows × columns) is tested within strata, and only if some stratum has records in at least two rows and two columns. That test adds up the strata's effects, so opposite ones can cancel.
 
 ## Do the strata share one odds ratio?
-Ask that before you quote the pooled one. `report.pooled?.homogeneity` answers it, by Breslow and Day's chi-square test with Tarone's correction, and you get `:strata_disagree` if its p-value is at or below `significance`. It uses the informative strata, which have records in both rows and both columns. **It's none if the table isn't two by two, or fewer than two strata are informative.** No evidence that the strata differ doesn't show that they agree, since there may be too few records to tell.
+Ask that before you quote the pooled one. `report.pooled?.homogeneity` answers it, by Breslow and Day's chi-square test with Tarone's correction, and you get a warning if its p-value is at or below `significance`. That's `:strata_disagree`, or `:strata_may_disagree` if the test is rough. It uses the informative strata, which have records in both rows and both columns. **It's none if the table isn't two by two, or fewer than two strata are informative.** No evidence that the strata differ doesn't show that they agree, since there may be too few records to tell.
 
-The test fits four counts to each stratum's margins and the pooled odds ratio. **It has no exact form here,** so if any of those is below `min_expected`, its method is `:rough_chi_square` and it prints as "rough chi-square", with no warning about a budget. Check the method before you trust it, since many tiny strata can give `:strata_disagree` even when they share a ratio.
+**The test has no exact form here.** Its method is `:rough_chi_square`, and it prints as "rough chi-square" with no warning about a budget, for either of two reasons:
+- **A fitted count is small.** The test fits four counts to each stratum's margins and the pooled odds ratio, and one of those is below `min_expected`.
+- **The strata are too many for their size,** whatever `min_expected` is. That's when the sum of 1/n over the informative strata exceeds √df / 4, where n is a stratum's number of records. It takes 24 strata of 20 records, or 624 of 100.
+
+**A rough test often brings false alarms,** so don't throw away a pooled ratio for `:strata_may_disagree` alone. Ten matched pairs, five each way, get p = 0.0179.
 
 ## The report
 | Field | What it holds |
@@ -73,6 +77,7 @@ The test fits four counts to each stratum's margins and the pooled odds ratio. *
 | `:reversed(effect)` | Overall, one row falls in a column more or less often than another row, or than all the rest. Yet some stratum shows the opposite, and none agrees. Effects compare rows, so put the groups in the rows. |
 | `:reversed_on_balance` | Some strata agree with the overall odds ratio, but the pooled one is on the other side of 1. |
 | `:strata_disagree` | The odds ratios differ between strata, by `pooled.homogeneity`, so the pooled one may mislead. |
+| `:strata_may_disagree` | That test's p-value is just as small, but the test is too rough to tell. |
 | `:explained_by_strata` | The whole table is `:associated`, but there's no evidence of that within strata, so they may explain it. |
 | `:hidden_by_strata` | There's an association within strata, but no evidence of one in the whole table. |
 | `:untested_within_strata` | You gave strata and the whole table has a test, but `pooled` is none, so the verdict ignores them. |
@@ -99,8 +104,8 @@ With a million records in 1,000 strata, a report on a 10 by 10 table takes well 
 - **Verdicts.** The whole table's verdict and the pooled one are each `:associated` just if their own p-value is at or below `significance`, with one part in a billion allowed for rounding.
 - **Unconfirmed verdicts.** With strata, `:explained_by_strata`, `:hidden_by_strata` and `:untested_within_strata` are each given just in the case that's listed above, once, and after any other warning. So a tested table with no warnings has the same verdict within its strata.
 - **Odds ratios.** The whole table's, each stratum's and the pooled one are each worked out from their own tables, with your `significance`.
-- **The test of homogeneity.** There is one just if there's a pooled odds ratio and at least two informative strata. It's worked out from those strata and that ratio, with one degree of freedom fewer than their number, and it's rough just if some stratum's smallest fitted count is below `min_expected` by more than one part in a billion. Fitting the counts is only tested.
-- **Strata that disagree.** `:strata_disagree` is given just if that test's p-value is at or below `significance`, with a verdict's allowance for rounding. It's given once, after any warning of a reversal or a budget, and it replaces no other warning.
+- **The test of homogeneity.** There is one just if there's a pooled odds ratio and at least two informative strata. It's worked out from those strata and that ratio, with one degree of freedom fewer than their number, and it's rough just if some stratum's smallest fitted count is below `min_expected`, or the sum of 1/n is above √df / 4, by more than one part in a billion. Fitting the counts is only tested.
+- **Strata that disagree.** There's a warning just if that test's p-value is at or below `significance`, with a verdict's allowance for rounding. It's `:strata_may_disagree` if the test is rough, and `:strata_disagree` if not. It's given once, after any warning of a reversal or a budget, and it replaces no other warning.
 - **Reversals.** An effect gets `:reversed` just if some stratum points against it and none agrees. An effect compares a row with another row, or with all the rest, so one between two of three or more columns isn't covered. The warning may put it the other way round, as in "less common for b than for a".
 - **Reversals on balance.** `:reversed_on_balance` is given just if there's no `:reversed` warning, and the pooled odds ratio is on the other side of 1 from the whole table's, by more than one part in a billion.
 - **Without strata.** `analyze` gives no warning but `:over_budget`, and nothing pooled.

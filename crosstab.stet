@@ -220,7 +220,8 @@ pub fn analyze_by_stratum<Record: Any, Row: Key + Copy + Shown, Column: Key + Co
   report.pooled = pool(counted, options)
   report.warnings.append(warnings_from_strata(counted, report.pooled))
   if association.verdict(report.pooled?.homogeneity, options) == :associated {
-    report.warnings.push(:strata_disagree)
+    is_rough = report.pooled?.homogeneity?.method == :rough_chi_square
+    report.warnings.push(if is_rough { :strata_may_disagree } else { :strata_disagree })
   }
 
   if doubt_about<Row, Column>(report.verdict, report.pooled?.verdict) is some(doubt) {
@@ -316,7 +317,8 @@ fn warnings_from_strata<Row: Key + Copy, Column: Key + Copy, Stratum: Key>(
     flags_the_balance(result, across, counted.whole)
   }
 
-  claim not result.has(:over_budget) and not result.has(:strata_disagree)
+  claim not result.has(:over_budget)
+  claim not result.has(:strata_disagree) and not result.has(:strata_may_disagree)
   claim result.has(:pooled_over_budget) == (across?.test.method == :rough_chi_square)
 
   Tabulation { rows, columns, whole, layers, .. } = counted

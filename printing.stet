@@ -35,7 +35,14 @@ Report<Row: Key + Copy + Shown, Column: Key + Copy + Shown, Stratum: Key + Shown
       }
 
       if across.homogeneity is some(test) {
-        doubt = if @warnings.has(:strata_disagree) { "" } else { "no evidence that " }
+        doubt = if @warnings.has(:strata_disagree) {
+          ""
+        } else if @warnings.has(:strata_may_disagree) {
+          "too rough to tell whether "
+        } else {
+          "no evidence that "
+        }
+
         lines.push("  {doubt}the strata differ ({test_text(test)})")
       }
 

@@ -16,9 +16,9 @@ pub data Options {
   exact_budget: Size = 20_000_000,
 }
 
-// Where a p-value came from. `rough_chi_square` means that expected counts were small, so the
-// p-value may be well off in either direction. Either the exact test exceeded its budget, or it's
-// the test of homogeneity, which has no exact form.
+// Where a p-value came from. `rough_chi_square` means that it may be well off in either direction.
+// Either expected counts were small and the exact test exceeded its budget, or it's the test of
+// homogeneity, which has no exact form, with small counts or too many strata for their size.
 pub type Method = chi_square | exact | rough_chi_square
 
 // The statistic is the chi-square one, whichever method gave the p-value.

@@ -5,7 +5,8 @@ import ./counts { Counts }
 import ./pooled { informative, is_informative }
 
 // Runs Breslow and Day's test with Tarone's correction, where `ratio` is the layers' pooled odds
-// ratio. It has no exact form here, so it's marked as rough if any fitted count is small.
+// ratio. It has no exact form here, so it's marked as rough if any fitted count is small, or the
+// strata are too many for their size.
 pub fn test_ratios(layers: [Counts], ratio: F64, min_expected: Size) -> Test? {
   require layers.all(layer => layer.is_two_by_two())
   claim is_test_of(result, layers, ratio, min_expected)
@@ -14,12 +15,19 @@ pub fn test_ratios(layers: [Counts], ratio: F64, min_expected: Size) -> Test? {
   if tables.size < 2 { return none }
   test = chi_square_test(statistic(tables, ratio), tables.size - 1)
   limit = F64(min_expected) * (1.0 - rounding_allowance)
-  is_rough = tables.any(counts => Fit.of(counts, ratio).smallest < limit)
+  is_rough = are_too_many(tables) or tables.any(counts => Fit.of(counts, ratio).smallest < limit)
   if is_rough { Test { ..test, method: :rough_chi_square } } else { test }
 }
 
-// A fitted count can equal `min_expected`, and rounding mustn't make it small then.
+// Strata can be just at either limit, and rounding mustn't make the test rough then.
 const rounding_allowance = 1e-9
+
+// A stratum of n records adds about 1/n too much to the statistic, even if its counts are large.
+// Over many strata that outgrows the statistic's own spread, which only goes as √df.
+fn are_too_many(tables: [Counts]) -> Bool {
+  bias = tables.sum(counts => 1.0 / F64(counts.total))
+  bias > F64(tables.size - 1).sqrt() / 4.0 * (1.0 + rounding_allowance)
+}
 
 fn statistic(tables: [Counts], ratio: F64) -> F64 {
   // Tables with the same ratio fit it perfectly. That's always so if the pooled ratio is 0 or

@@ -76,8 +76,10 @@ test "the test is the textbook's, with counts that are fitted by bisection" {
 
     expect test.statistic.is_near(squares - sum_d * sum_d / sum_v, 1e-9)
     expect test.degrees_of_freedom == tables.size - 1
-    expect test.method == if is_small { :rough_chi_square } else { :chi_square }
-    if is_small { rough += 1 } else { plain += 1 }
+    bias = tables.sum(counts => 1.0 / F64(counts.total))
+    is_rough = is_small or 16.0 * bias * bias > F64(tables.size - 1) + 1e-8
+    expect test.method == if is_rough { :rough_chi_square } else { :chi_square }
+    if is_rough { rough += 1 } else { plain += 1 }
   }
 
   expect rough >= 100 and plain >= 100

@@ -94,9 +94,9 @@ test "a small fitted count in any stratum makes the test rough, and leaves its n
   report = by_site(sites)
   expect summary(report) == "rough_chi_square 12.000000, df 2" and has_p_value(report, 0.00247875)
   expect summary(by_site(sites, Options { min_expected: 1 })) == "chi_square 12.000000, df 2"
-  expect report.warnings == [:strata_disagree]
+  expect report.warnings == [:strata_may_disagree]
   expect "{report}".contains(
-    "\n  the strata differ (rough chi-square = 12.00, df = 2, p = 0.00248)\n"
+    "\n  too rough to tell whether the strata differ (rough chi-square = 12.00, df = 2, p = 0.00248)\n"
   )
 }
 
@@ -110,7 +110,8 @@ test "the warning turns at the test's own p-value, with a verdict's allowance fo
 test "the warning follows those of reversals and budgets, and crowds none out" {
   sites: List<List<List<Int>>> = [[[39, 1], [60, 40]], [[30, 70], [11, 29]]]
   expect by_site(sites, Options { min_expected: 100, exact_budget: 0 }).warnings
-    is [:over_budget, :reversed(_), :pooled_over_budget, :strata_disagree, :hidden_by_strata]
+    is [:over_budget, :reversed(_), :pooled_over_budget, :strata_may_disagree, :hidden_by_strata]
+  expect by_site(sites).warnings is [:reversed(_), :strata_disagree, :hidden_by_strata]
 }
 
 test "strata whose odds ratios are all 0, or all infinite, don't disagree" {
@@ -126,7 +127,7 @@ const other_way: List<List<Int>> = [[0, 1], [1, 0]]
 test "ten matched pairs, five each way, are too rough to tell apart" {
   report = by_site(List.filled(5, one_way) + List.filled(5, other_way))
   expect summary(report) == "rough_chi_square 20.000000, df 9" and has_p_value(report, 0.0179124)
-  expect not report.warnings.has(:strata_disagree)
+  expect report.warnings == [:strata_may_disagree]
   expect "{report}".contains(
     "\n  too rough to tell whether the strata differ (rough chi-square = 20.00, df = 9, p = 0.0179)\n"
   )
@@ -141,7 +142,34 @@ test "thousands of strata that vary as chance would are too many, though no fitt
   report = by_site(sites)
   expect summary(report) == "rough_chi_square 3169.600000, df 3000"
   expect has_p_value(report, 0.0154584)
-  expect not report.warnings.has(:strata_disagree)
+  expect report.warnings == [:strata_may_disagree]
+}
+
+test "the test turns rough just past the limit, which only informative strata count toward" {
+  even: List<List<Int>> = [[5, 5], [5, 5]]
+  one_row: List<List<Int>> = [[1, 1], [0, 0]]
+  under = by_site(List.filled(23, even) + List.filled(each(0, 100), one_row))
+  expect summary(under) == "chi_square 0.000000, df 22" and under.warnings.is_empty()
+  over = by_site(List.filled(24, even), Options { min_expected: each(0, 5) })
+  expect summary(over) == "rough_chi_square 0.000000, df 23" and over.warnings.is_empty()
+  expect "{over}".contains(
+    "\n  no evidence that the strata differ (rough chi-square = 0.00, df = 23, p = 1.00)\n"
+  )
+}
+
+test "strata that are just at the limit aren't too many" {
+  two = by_site(List.filled(2, [[2, 2], [2, 2]]), Options { min_expected: 2 })
+  expect summary(two) == "chi_square 0.000000, df 1" and two.warnings.is_empty()
+
+  // Here 2/40 + 24/20 is √25 / 4, though in floats the sum comes out a little larger.
+  sites = List.filled_by(26, at => List.filled(2, List.filled(2, if at < 2 { 10 } else { 5 })))
+  expect summary(by_site(sites)) == "chi_square 0.000000, df 25"
+}
+
+test "one tiny stratum makes the warning a doubtful one" {
+  expect by_site(opposite + [one_way]).warnings == [:strata_may_disagree]
+  report = by_site([[[400, 100], [100, 400]], [[400, 100], [100, 400]], other_way])
+  expect report.warnings == [:strata_may_disagree] and has_p_value(report, 0.0189375)
 }
 
 // Each row's records fall in the first column by that row's own chance, in tenths.

@@ -51,6 +51,8 @@ test "the warnings about the pooled result say what's wrong" {
   expect "{Warning<Int, Int>.reversed_on_balance}".ends_with("points against the overall one")
   expect "{Warning<Int, Int>.strata_disagree}"
     == "the odds ratios differ between strata, so the pooled one may mislead"
+  expect "{Warning<Int, Int>.strata_may_disagree}"
+    == "the odds ratios may differ between strata, but the test is too rough to tell"
 }
 
 test "the warnings about an unconfirmed verdict say why" {
