@@ -5,7 +5,7 @@ import random
 data Visit { group: Int, choice: Int, site: Int }
 
 // How the records of one site get their groups, or their choices.
-type Spread = at_random | all_in_one
+type Spread = at_random | all_in_one | in_a_fixed_pair
 
 data Side { size: Size, spread: Spread }
 
@@ -13,6 +13,7 @@ fn Side.draw(self, edit rng: random.Rng, site: Size) -> Int {
   match @spread {
     :at_random => rng.below(@size)
     :all_in_one => site % @size
+    :in_a_fixed_pair => (2 * site + rng.below(2)) % @size
   }
 }
 
@@ -56,5 +57,21 @@ fn main() {
     })
 
     if households.warnings != [:untested_within_strata] { panic("no household can be tested") }
+  }
+
+  // No shape of table, or way to fill its strata, may be slow. Exact tests have their own budget.
+  for (height, width) in [(50, 50), (200, 2), (2, 200), (20, 20)] {
+    for of_groups in Spread.all {
+      for of_choices in Spread.all {
+        study = Study {
+          groups: Side { size: height, spread: of_groups },
+          choices: Side { size: width, spread: of_choices },
+          sites: 30_000,
+          site_size: 6,
+        }
+
+        _ = timed(study, Options { exact_budget: 0 })
+      }
+    }
   }
 }
