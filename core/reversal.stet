@@ -17,6 +17,7 @@ pub fn reversals(whole: Counts, layers: [Counts]) -> List<Comparison> {
     }
   }
 
+  holders = List.filled_by(whole.height(), row => Holders.of(row, whole.width(), layers))
   var found = List<Comparison>()
   for column in 0..if whole.width() == 2 { 1 } else { whole.width() } {
     for row in 0..whole.height() {
@@ -27,14 +28,37 @@ pub fn reversals(whole: Counts, layers: [Counts]) -> List<Comparison> {
         }
       }
 
-      found.append(reversals_of(row, column, whole, layers))
+      found.append(reversals_of(row, column, whole, layers, holders))
     }
   }
 
   found
 }
 
-fn reversals_of(row: Size, column: Size, whole: Counts, layers: [Counts]) -> List<Comparison> {
+// The positions of the layers that have records in one row, and in each of its cells. A small
+// stratum is in few of these lists, so most comparisons never look at it.
+data Holders { of_row: List<Size>, of_cells: List<List<Size>> }
+
+fn Holders.of(row: Size, width: Size, layers: [Counts]) -> Holders {
+  var of_row = List<Size>(), of_cells = List.filled(width, List<Size>())
+  for at, layer in layers {
+    if layer.row_totals[row] == 0 { continue }
+    of_row.push(at)
+    for column, count in layer.cells[row] {
+      if count > 0 { of_cells[column].push(at) }
+    }
+  }
+
+  Holders { of_row, of_cells }
+}
+
+fn reversals_of(
+  row: Size,
+  column: Size,
+  whole: Counts,
+  layers: [Counts],
+  holders: [Holders],
+) -> List<Comparison> {
   claim every found in result {
     found.row == row
       and found.column == column
@@ -59,21 +83,46 @@ fn reversals_of(row: Size, column: Size, whole: Counts, layers: [Counts]) -> Lis
     }
 
     with_one = Comparison { row, other_row, column }
-    if is_reversed(with_one, whole, layers) { found.push(with_one) }
+    if is_reversed(with_one, whole, layers, holders) { found.push(with_one) }
   }
 
   with_rest = Comparison { row, other_row: none, column }
-  if whole.height() > 2 and is_reversed(with_rest, whole, layers) { found.push(with_rest) }
+  if whole.height() > 2 and is_reversed(with_rest, whole, layers, holders) { found.push(with_rest) }
   found
 }
 
-fn is_reversed(comparison: Comparison, whole: Counts, layers: [Counts]) -> Bool {
+fn is_reversed(
+  comparison: Comparison,
+  whole: Counts,
+  layers: [Counts],
+  holders: [Holders],
+) -> Bool {
   claim result == is_paradox(comparison, whole, layers)
 
   overall = direction(comparison, whole)
   overall != 0
-    and not layers.any(layer => direction(comparison, layer) == overall)
-    and layers.any(layer => direction(comparison, layer) == -overall)
+    and not some_layer_points(overall, comparison, layers, holders)
+    and some_layer_points(-overall, comparison, layers, holders)
+}
+
+// Whether the comparison's direction is `way`, which is 1 or -1, in any layer.
+fn some_layer_points(
+  way: Int,
+  comparison: Comparison,
+  layers: [Counts],
+  holders: [Holders],
+) -> Bool {
+  // Both sides need records, and the one that falls in the column more often needs one there.
+  Comparison { row, other_row, column } = comparison
+  candidates = if way == 1 {
+    holders[row].of_cells[column][..]
+  } else if other_row is some(other) {
+    holders[other].of_cells[column][..]
+  } else {
+    holders[row].of_row[..]
+  }
+
+  candidates.any(at => direction(comparison, layers[at]) == way)
 }
 
 // Returns 1 if the row falls in the column more often than what it's compared with, and -1 if less

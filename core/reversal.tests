@@ -1,6 +1,9 @@
+import random
 import ./helpers { berkeley, counts_of }
 
-fn reversals_in(layers: [Counts]) -> List<Comparison> {
+fn reversals_in(layers: [Counts]) -> List<Comparison> { reversals(sum_of(layers), layers) }
+
+fn sum_of(layers: [Counts]) -> Counts {
   var whole = Counts.new(layers[0].height(), layers[0].width())
   for layer in layers {
     for r, row in layer.cells {
@@ -8,7 +11,7 @@ fn reversals_in(layers: [Counts]) -> List<Comparison> {
     }
   }
 
-  reversals(whole, layers)
+  whole
 }
 
 // Charig's treatments for small and large kidney stones. The first is better for each size.
@@ -46,4 +49,45 @@ test "a stratum's effect counts even if it's too slight for a float" {
   n = 1_000_000_000_000
   layers = [counts_of([[n, n - 1], [n + 1, n]]), counts_of([[0, n], [0, 0]])]
   expect reversals_in(layers) == [first_two_rows]
+}
+
+// Tries each comparison in every layer, by column, then by row, and with "all the rest" last.
+fn slow_reversals(layers: [Counts]) -> List<Comparison> {
+  whole = sum_of(layers)
+  var listed = List<Comparison>()
+  for column in 0..if whole.width() == 2 { 1 } else { whole.width() } {
+    for row in 0..whole.height() {
+      for other_row in row + 1..whole.height() {
+        listed.push(Comparison { row, other_row, column })
+      }
+
+      if whole.height() > 2 { listed.push(Comparison { row, other_row: none, column }) }
+    }
+  }
+
+  listed.filter(comparison => {
+    agreements = layers.map(layer => direction(comparison, layer) * direction(comparison, whole))
+    agreements.has(-1) and not agreements.has(1)
+  })
+}
+
+test "sparse strata give the reversals that trying every layer does, in the same order" {
+  var rng = random.new(1), several = 0
+  for _ in 0..1_000 {
+    (height, width) = (2 + rng.below(4), 2 + rng.below(3))
+    layers = List.filled_by(2 + rng.below(12), _ => {
+      var counts = Counts.new(height, width)
+      for _ in 0..1 + rng.below(3) {
+        counts.add(rng.below(height), rng.below(width), 1 + rng.below(5))
+      }
+
+      counts
+    })
+
+    found = reversals_in(layers)
+    expect found == slow_reversals(layers)
+    if found.size > 1 { several += 1 }
+  }
+
+  expect several >= 100
 }
