@@ -4,18 +4,29 @@ import big { Integer }
 
 pub data Fraction { top: i128, bottom: Size } where top >= 0 and bottom > 0
 
-pub fn add_up_to_at_least(fractions: [Fraction], minimum: Size) -> Bool {
-  claim result == sum_of(fractions).is_at_least(minimum)
+// Whether the items' fractions reach the minimum. Each is only worked out if it's still needed.
+pub fn add_up_to_at_least<Item: Any>(
+  items: [Item],
+  fraction_of: pure fn(Item) -> Fraction?,
+  minimum: Size,
+) -> Bool {
+  claim result == sum_of(items.filter_map(fraction_of)).is_at_least(minimum)
 
   var top = Integer.from_int(0), bottom = Integer.from_int(1)
-  for at, fraction in fractions {
+  for at, item in items {
     invariant bottom.value() > 0
-    invariant top.value() * sum_of(fractions[..at]).bottom
-      == sum_of(fractions[..at]).top * bottom.value()
+    invariant top.value() * sum_of(items[..at].filter_map(fraction_of)).bottom
+      == sum_of(items[..at].filter_map(fraction_of)).top * bottom.value()
+
+    fraction = fraction_of(item) else continue
 
     // Most sums pass the minimum long before their end.
     if top.compare(bottom.mul_int(minimum)) >= 0 {
-      proof never_shrinks(fractions, at, minimum)
+      proof never_shrinks(
+        items.filter_map(fraction_of),
+        items[..at].filter_map(fraction_of).size,
+        minimum,
+      )
       return true
     }
 

@@ -40,16 +40,45 @@ pub fn reversals(whole: Counts, layers: [Counts]) -> List<Comparison> {
 data Holders { of_row: List<Size>, of_cells: List<List<Size>> }
 
 fn Holders.of(row: Size, width: Size, layers: [Counts]) -> Holders {
-  var of_row = List<Size>(), of_cells = List.filled(width, List<Size>())
+  claim every at, layer in layers { result.lists(at, layer, row) }
+
+  var holders = Holders { of_row: [], of_cells: List.filled(width, List<Size>()) }
   for at, layer in layers {
-    if layer.row_totals[row] == 0 { continue }
-    of_row.push(at)
-    for column, count in layer.cells[row] {
-      if count > 0 { of_cells[column].push(at) }
-    }
+    invariant every done in 0..at { holders.lists(done, layers[done], row) }
+
+    if layer.row_totals[row] > 0 { holders.add(at, layer.cells[row]) }
   }
 
-  Holders { of_row, of_cells }
+  holders
+}
+
+fn Holders.add(edit self, at: Size, cells: [Size]) {
+  claim @of_row == old @of_row + [at] and @of_cells.size == old @of_cells.size
+  claim every column, before in old @of_cells {
+    @of_cells[column] == if (cells.get(column) else 0) > 0 { before + [at] } else { before }
+  }
+
+  @of_row.push(at)
+  for column, count in cells {
+    if count > 0 { @of_cells[column].push(at) }
+  }
+}
+
+// The layer at this position is in each list that it belongs in.
+spec fn Holders.lists(self, at: Int, layer: Counts, row: Int) -> Bool {
+  if (layer.row_totals.get(row) else 0) > 0 {
+    (any held in @of_row { held == at }) and every column, of_cell in @of_cells {
+      if layer.count_at(row, column) > 0 {
+        any held in of_cell { held == at }
+      }
+    }
+  }
+}
+
+spec fn miss_no_layer(holders: [Holders], layers: [Counts]) -> Bool {
+  every row, of_row in holders {
+    every at, layer in layers { of_row.lists(at, layer, row) }
+  }
 }
 
 fn reversals_of(
@@ -59,6 +88,7 @@ fn reversals_of(
   layers: [Counts],
   holders: [Holders],
 ) -> List<Comparison> {
+  proved require miss_no_layer(holders, layers)
   claim every found in result {
     found.row == row
       and found.column == column
@@ -97,6 +127,7 @@ fn is_reversed(
   layers: [Counts],
   holders: [Holders],
 ) -> Bool {
+  proved require miss_no_layer(holders, layers)
   claim result == is_paradox(comparison, whole, layers)
 
   overall = direction(comparison, whole)
@@ -112,6 +143,15 @@ fn some_layer_points(
   layers: [Counts],
   holders: [Holders],
 ) -> Bool {
+  proved require miss_no_layer(holders, layers)
+  claim if way == 1 {
+    result == any layer in layers { effect(comparison, layer) > 0 }
+  }
+
+  claim if way == -1 {
+    result == any layer in layers { effect(comparison, layer) < 0 }
+  }
+
   // Both sides need records, and the one that falls in the column more often needs one there.
   Comparison { row, other_row, column } = comparison
   candidates = if way == 1 {

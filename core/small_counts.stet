@@ -11,56 +11,74 @@ pub fn has_room_to_vary(tables: [Counts], height: Size, width: Size, min_expecte
   proved require every counts in tables { counts.has_shape(height, width) }
   claim result == together_expect(tables, height, width, min_expected)
 
+  // Most tiny strata lack a given row or column, and leaving them out once saves most of the work.
+  all_margins = tables.map(counts => Margins.of(counts))
   for lower in 0..height {
+    invariant together_expect(tables, lower, width, min_expected)
+
+    with_lower = all_margins.filter(margins => margins.rows[lower] > 0)
     for upper in 0..lower {
-      if not rows_have_room(tables, upper, lower, width, min_expected) { return false }
+      invariant every done in 0..upper { rows_expect(tables, done, lower, width, min_expected) }
+
+      bands = with_lower.filter_map(margins => Band.of(margins, upper, lower))
+      prove every right in 0..width {
+        every left in 0..right {
+          smallest_in_each(bands, left, right) == least_in_each(tables, upper, lower, left, right)
+        }
+      } by {
+        bands_lose_nothing(tables, upper, lower, left, right)
+      }
+
+      if not bands_have_room(bands, width, min_expected) { return false }
     }
   }
 
   true
 }
 
-fn rows_have_room(
-  tables: [Counts],
-  upper: Size,
-  lower: Size,
-  width: Size,
-  min_expected: Size,
-) -> Bool {
-  proved require every counts in tables {
-    upper < lower < counts.row_totals.size and counts.column_totals.size == width
-  }
+fn bands_have_room(bands: [Band], width: Size, min_expected: Size) -> Bool {
+  proved require every band in bands { band.column_totals.size == width }
+  claim result == bands_expect(bands, width, min_expected)
 
-  claim result == rows_expect(tables, upper, lower, width, min_expected)
-
-  // Most tiny strata lack one of the rows, and leaving them out once saves most of the work.
-  bands = tables.filter_map(counts => Band.of(counts, upper, lower))
   for right in 0..width {
-    invariant rows_expect(tables, upper, lower, right, min_expected)
+    invariant bands_expect(bands, right, min_expected)
 
+    with_right = bands.filter(band => band.column_totals[right] > 0)
     for left in 0..right {
       invariant every done in 0..left {
-        is_enough(least_in_each(tables, upper, lower, done, right), min_expected)
+        is_enough(smallest_in_each(bands, done, right), min_expected)
       }
 
-      smallest = bands.filter_map(band => band.smallest_expected(left, right))
-      proof bands_lose_nothing(tables, upper, lower, left, right)
-      prove smallest == least_in_each(tables, upper, lower, left, right)
-      if not smallest.is_empty() and not add_up_to_at_least(smallest, min_expected) { return false }
+      proof columns_lose_nothing(bands, left, right)
+      if with_right.all(band => band.column_totals[left] == 0) { continue }
+      if not add_up_to_at_least(
+        with_right,
+        band => band.smallest_expected(left, right),
+        min_expected,
+      ) {
+        return false
+      }
     }
   }
 
   true
+}
+
+// A table without its cells, which is cheap to keep in many lists.
+data Margins { rows: [Size], columns: [Size], total: Size }
+
+fn Margins.of(counts: Counts) -> Margins {
+  Margins { rows: counts.row_totals, columns: counts.column_totals, total: counts.total }
 }
 
 // The margins that decide the smallest expected counts in two rows of a table.
-data Band { smaller_row: Size, column_totals: List<Size>, total: Size } where total > 0
+data Band { smaller_row: Size, column_totals: [Size], total: Size } where total > 0
 
 // This is none if the table lacks one of the rows.
-fn Band.of(counts: Counts, upper: Size, lower: Size) -> Band? {
-  smaller_row = min(counts.row_totals[upper], counts.row_totals[lower])
+fn Band.of(margins: Margins, upper: Size, lower: Size) -> Band? {
+  smaller_row = min(margins.rows[upper], margins.rows[lower])
   if smaller_row == 0 { return none }
-  Band { smaller_row, column_totals: counts.column_totals, total: counts.total }
+  Band { smaller_row, column_totals: margins.columns, total: margins.total }
 }
 
 // This is none if the table lacks one of the columns.
@@ -113,19 +131,44 @@ spec fn least_of_four_cells(
   Fraction { top: min(min(a * x, a * y), min(b * x, b * y)), bottom: counts.total }
 }
 
+spec fn bands_expect(bands: [Band], width: Size, minimum: Int) -> Bool {
+  every right in 0..width {
+    every left in 0..right { is_enough(smallest_in_each(bands, left, right), minimum) }
+  }
+}
+
+spec fn smallest_in_each(bands: [Band], left: Size, right: Size) -> [Fraction] {
+  bands.filter_map(band => band.smallest_expected(left, right))
+}
+
 proof fn bands_lose_nothing(tables: [Counts], upper: Size, lower: Size, left: Size, right: Size) {
   require every counts in tables {
     upper < lower < counts.row_totals.size and left < right < counts.column_totals.size
   }
 
-  claim tables
-      .filter_map(counts => Band.of(counts, upper, lower))
-      .filter_map(band => band.smallest_expected(left, right))
-    == least_in_each(tables, upper, lower, left, right)
+  claim smallest_in_each(
+    tables
+      .map(counts => Margins.of(counts))
+      .filter(margins => margins.rows[lower] > 0)
+      .filter_map(margins => Band.of(margins, upper, lower)),
+    left,
+    right,
+  ) == least_in_each(tables, upper, lower, left, right)
 
   if tables.last() is some(last) {
     bands_lose_nothing(tables[..tables.size - 1], upper, lower, left, right)
-    prove Band.of(last, upper, lower)?.smallest_expected(left, right)
+    prove Band.of(Margins.of(last), upper, lower)?.smallest_expected(left, right)
       == least_of_four_cells(last, upper, lower, left, right)
   }
+}
+
+proof fn columns_lose_nothing(bands: [Band], left: Size, right: Size) {
+  require every band in bands { left < right < band.column_totals.size }
+
+  spec with_right = bands.filter(band => band.column_totals[right] > 0)
+  claim smallest_in_each(with_right, left, right) == smallest_in_each(bands, left, right)
+  claim smallest_in_each(bands, left, right).is_empty()
+    == every band in with_right { band.column_totals[left] == 0 }
+
+  if not bands.is_empty() { columns_lose_nothing(bands[..bands.size - 1], left, right) }
 }
