@@ -97,3 +97,11 @@ test "a single stratum can be tested exactly whenever the whole table can" {
   expect report.pooled?.test.method == :exact
     and report.pooled?.test.p_value == report.test?.p_value
 }
+
+test "a single stratum doesn't explain its own effect" {
+  report = by_site([[[10, 5], [5, 11]]])
+  expect report.warnings.is_empty()
+  expect summary(report, 7) == "chi_square 3.888455, df 1, p 0.0486191"
+  expect report.verdict == :associated and pooled_of(report).verdict == :associated
+  expect "{report}".contains("\n  pooled across strata: 4.40 (0.975 to 19.9)\n")
+}
