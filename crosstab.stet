@@ -211,6 +211,11 @@ pub fn analyze_by_stratum<Record: Any, Row: Key + Copy + Shown, Column: Key + Co
     result.pooled?.verdict == result.verdict
   }
 
+  // A single stratum is the whole table, so it can't explain or hide anything.
+  claim if result.strata.size == 1 and result.pooled is some(across) {
+    across.verdict == result.verdict
+  }
+
   claim if result.is_textbook_paradox() {
     any warning in result.warnings { warning is :reversed(_) }
   }

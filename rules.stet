@@ -21,13 +21,17 @@ pub spec fn Report.heeds_small_counts(self, options: Options) -> Bool {
 }
 
 // The same goes for the test within strata, which is made just if the table has up to 400 cells and
-// some stratum has two rows and two columns.
+// some stratum has two rows and two columns. With only one stratum, it's the whole table's test.
 pub spec fn Report.pooled_heeds_small_counts(self, options: Options) -> Bool {
   is_testable = @rows.size * @columns.size <= 400 and not pooled.informative(@tables()).is_empty()
   across = @pooled else return not is_testable and not @warnings.has(:pooled_over_budget)
 
   is_testable
-    and pooled.suits_strata(across.test, @tables(), options)
+    and (if @strata.size == 1 {
+      identical(@test, some(across.test))
+    } else {
+      pooled.suits_strata(across.test, @tables(), options)
+    })
     and (across.test.method == :rough_chi_square) == @warnings.has(:pooled_over_budget)
 }
 

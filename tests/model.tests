@@ -205,3 +205,20 @@ fn cell_within_sites(answers: [Answer], group: Int, choice: Int) -> Cell<Int, In
     contribution,
   }
 }
+
+test "a single stratum has the whole table's test and verdict, by every method" {
+  var rng = random.new(8), methods = Set<crosstab.Method>()
+  for _ in 0..200 {
+    answers = drawn_answers(edit rng)
+    options = Options { min_expected: rng.below(4), exact_budget: 100_000 * rng.below(2) }
+    report =
+      crosstab.analyze_by_stratum(answers, one => one.group, one => one.choice, _ => 0, options)
+    test = report.test else continue
+    expect report.pooled?.test == test and report.pooled?.verdict == report.verdict
+    expect report.warnings
+      == if test.method == :rough_chi_square { [:over_budget, :pooled_over_budget] } else { [] }
+    methods.add(test.method)
+  }
+
+  expect methods.size == 3
+}
