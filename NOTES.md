@@ -15,6 +15,7 @@ None.
 9. When I give strata, a verdict of `:associated` or `:no_evidence` that the test within them doesn't confirm always has the one warning that says why: `:explained_by_strata`, `:hidden_by_strata` or `:untested_within_strata`. A confirmed verdict has none of the three.
 10. When the homogeneity test's own p-value calls for a warning at my significance level, I get just one: `:strata_disagree` if the test isn't rough, and `:strata_may_disagree` if it is. Otherwise I get neither. It replaces no other warning.
 11. I'm told when the homogeneity test is rough, and it has no exact form. Its method is `:rough_chi_square`, and it prints as rough, just if a fitted count in an informative stratum is below `min_expected`, or the sum of 1/n over the informative strata exceeds √df / 4 by more than one part in a billion, where n is a stratum's number of records.
+12. With only one stratum, the pooled test is the whole table's, in every field, so the verdicts agree. If it's rough, I get both budget warnings.
 
 ## Other rules
 - A record without a stratum is left out of the whole table too. A category that only skipped records have gets no row or column.

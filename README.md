@@ -65,7 +65,7 @@ Ask that before you quote the pooled one. `report.pooled?.homogeneity` answers i
 | `most_responsible` | The fewest cells that make up half of the chi-square statistic, and any that tie with them. `report.cell(row, column)` looks up any cell. |
 | `odds_ratio` | For a two-by-two table, the odds of the first column in the first row over those in the second. |
 | `strata` | Each stratum's own table and odds ratio. |
-| `pooled` | The `verdict` and `test` within strata, by the generalized Cochran-Mantel-Haenszel test with no continuity correction, or its exact form. Strata that lack categories can leave it fewer degrees of freedom than the whole table has. |
+| `pooled` | The `verdict` and `test` within strata, by the generalized Cochran-Mantel-Haenszel test with no continuity correction, or its exact form. Strata that lack categories can leave it fewer degrees of freedom than the whole table has. With only one stratum, it's the whole table's test, so the verdicts agree, and a rough one gives both budget warnings. |
 | `pooled.most_responsible` | The same kind of list within strata, where a cell's expected count is the sum of those in each stratum. The cells make up half of all the contributions, which don't add up to the pooled statistic. |
 | `pooled.odds_ratio` | The Mantel-Haenszel odds ratio, which is none unless the table is two by two. |
 | `pooled.homogeneity` | The test of whether the strata share that ratio, with one degree of freedom fewer than the informative strata. |
@@ -100,7 +100,7 @@ With a million records in 1,000 strata, a report on a 10 by 10 table takes well 
 - **Counts.** Each cell holds exactly the number of records with its categories. The cells add up to the margins and to the number of records used, the strata add up to the whole table, and the records used and skipped add up to all of them.
 - **Categories.** Each row, column and stratum is listed once, and has a record.
 - **The choice of test.** A table gets a test just if it has two rows and two columns. The method is `:chi_square` just if no expected count is below `min_expected`. Otherwise the p-value is the exact test's, or else that test gives up on your budget and the method is `:rough_chi_square`. There's an `:over_budget` warning in that case, and in no other.
-- **The pooled test.** A table gets one just if it has up to 400 cells, and some stratum has records in two rows and two columns. Its method and `:pooled_over_budget` follow the rule above, except in what counts as small. Take any two rows and two columns that some stratum has all of, and add up the smallest of their four expected counts in each such stratum. Counts are small if any of those sums is below `min_expected`.
+- **The pooled test.** A table gets one just if it has up to 400 cells, and some stratum has records in two rows and two columns. With only one stratum, it's the whole table's test in every field, and has the same verdict. Its method and `:pooled_over_budget` follow the rule above, except, with more strata, in what counts as small. Take any two rows and two columns that some stratum has all of, and add up the smallest of their four expected counts in each such stratum. Counts are small if any of those sums is below `min_expected`.
 - **Verdicts.** The whole table's verdict and the pooled one are each `:associated` just if their own p-value is at or below `significance`, with one part in a billion allowed for rounding.
 - **Unconfirmed verdicts.** With strata, `:explained_by_strata`, `:hidden_by_strata` and `:untested_within_strata` are each given just in the case that's listed above, once, and after any other warning. So a tested table with no warnings has the same verdict within its strata.
 - **Odds ratios.** The whole table's, each stratum's and the pooled one are each worked out from their own tables, with your `significance`.

@@ -64,6 +64,7 @@ pub data Pooled<Row: Key, Column: Key> {
   // Breslow and Day's test of whether the strata share that ratio. This is none unless the table is
   // two by two, and at least two strata have records in both rows and both columns.
   homogeneity: Test?,
+  // With only one stratum, this is the whole table's test.
   test: Test,
   verdict: Verdict,
   // The fewest cells that make up half of all the contributions, with any ties, largest first. A
@@ -222,7 +223,7 @@ pub fn analyze_by_stratum<Record: Any, Row: Key + Copy + Shown, Column: Key + Co
 
   counted = tabulate(records, record => (try row(record), try column(record), try stratum(record)))
   var report = report_on_whole(counted, records.size, options)
-  report.pooled = pool(counted, options)
+  report.pooled = pool(counted, report.test, options)
   report.warnings.append(warnings_from_strata(counted, report.pooled))
   if association.verdict(report.pooled?.homogeneity, options) == :associated {
     is_rough = report.pooled?.homogeneity?.method == :rough_chi_square
@@ -275,11 +276,14 @@ const max_pooled_cells = 400
 
 fn pool<Row: Key + Copy, Column: Key + Copy, Stratum: Key>(
   counted: Tabulation<Row, Column, Stratum>,
+  whole_test: Test?,
   options: Options,
 ) -> Pooled<Row, Column>? {
   Tabulation { whole, layers, .. } = counted
   if whole.height() * whole.width() > max_pooled_cells { return none }
-  test = try pooled.test_strata(layers, options)
+
+  // A single stratum is the whole table, and a second test of it could give another verdict.
+  test = try if layers.size == 1 { whole_test } else { pooled.test_strata(layers, options) }
   spread = odds.normal_spread(options.significance)
   odds_ratio = if whole.is_two_by_two() { odds.odds_ratio(layers, spread) } else { none }
   Pooled {

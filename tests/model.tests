@@ -138,6 +138,12 @@ test "both verdicts turn at the true p-value, in every small two-by-two table" {
     expect at.verdict == :associated and at.pooled?.verdict == :associated
     below = by_site([[[a, b], [c, d]]], Options { significance: p_value * (1.0 - 1e-8) })
     expect below.verdict == :no_evidence and below.pooled?.verdict == :no_evidence
+
+    // Beside a lone record, the stratum gets a test of its own.
+    sites: List<List<List<Int>>> = [[[a, b], [c, d]], [[1]]]
+    expect by_site(sites, Options { significance: p_value }).pooled?.verdict == :associated
+    expect by_site(sites, Options { significance: p_value * (1.0 - 1e-8) }).pooled?.verdict
+      == :no_evidence
   }
 }
 

@@ -93,9 +93,15 @@ test "a table of 400 cells is tested within strata, and a larger one isn't" {
 }
 
 test "a single stratum can be tested exactly whenever the whole table can" {
-  report = by_site([[[1, 3, 10, 6], [2, 3, 10, 7], [1, 6, 14, 12], [0, 1, 9, 11]]])
+  site: List<List<Int>> = [[1, 3, 10, 6], [2, 3, 10, 7], [1, 6, 14, 12], [0, 1, 9, 11]]
+  report = by_site([site])
   expect report.pooled?.test.method == :exact
     and report.pooled?.test.p_value == report.test?.p_value
+
+  // So can the only one that's informative.
+  beside = by_site([site, [[1]]])
+  expect beside.pooled?.test.method == :exact
+    and beside.pooled?.test.p_value == report.test?.p_value
 }
 
 test "a single stratum doesn't explain its own effect" {
