@@ -26,6 +26,31 @@ fn check(holds: Bool, rule: Str) {
   if not holds { panic("expected that {rule}") }
 }
 
+// The exact test within these sites only fits the default budget if it takes them in a good order.
+const four_sites: List<List<List<Int>>> = [
+  [[6, 2, 4, 4], [2, 11, 5, 4], [2, 3, 6, 1]],
+  [[2, 0, 1, 0], [0, 0, 0, 1], [0, 0, 0, 0]],
+  [[1, 0, 0, 1], [0, 0, 0, 0], [0, 0, 1, 1]],
+  [[0, 1, 0, 0], [1, 1, 0, 0], [0, 0, 1, 0]],
+]
+
+fn check_numbering(numbers: [Int]) {
+  var records = List<Visit>()
+  for at, site in numbers {
+    for group, choices in four_sites[at] {
+      for choice, count in choices { records.grow_by(count, Visit { group, choice, site }) }
+    }
+  }
+
+  report = timed("four sites numbered {numbers}", records)
+  check(
+    report.pooled?.test.method == :exact
+      and report.pooled?.test.p_value.to_fixed(7) == "0.0789088"
+      and report.warnings == [:explained_by_strata],
+    "every numbering gets the same exact test",
+  )
+}
+
 fn main() {
   many = timed("5 million records", visits(5_000_000, 4, 5, 20))
   check(
@@ -86,4 +111,9 @@ fn main() {
 
   hard = timed("2 by 30", visits(280, 2, 30, 1))
   check(hard.test?.method == :exact, "a long table of small counts fits the default budget")
+
+  for digits in 0..4.pow(4) {
+    numbers = [digits / 64, digits / 16 % 4, digits / 4 % 4, digits % 4]
+    if Set.of(numbers).size == 4 { check_numbering(numbers) }
+  }
 }
