@@ -16,6 +16,7 @@ None.
 10. When the homogeneity test's own p-value calls for a warning at my significance level, I get just one: `:strata_disagree` if the test isn't rough, and `:strata_may_disagree` if it is. Otherwise I get neither. It replaces no other warning.
 11. I'm told when the homogeneity test is rough, and it has no exact form. Its method is `:rough_chi_square`, and it prints as rough, just if a fitted count in an informative stratum is below `min_expected`, or the sum of 1/n over the informative strata exceeds √df / 4 by more than one part in a billion, where n is a stratum's number of records.
 12. With only one stratum, the pooled test is the whole table's, in every field, so the verdicts agree. If it's rough, I get both budget warnings.
+13. The strata's names decide only how they're listed. Renaming them changes no method, verdict or warning, and no number beyond rounding.
 
 ## Other rules
 - A record without a stratum is left out of the whole table too. A category that only skipped records have gets no row or column.
@@ -24,7 +25,7 @@ None.
 - `:reversed_on_balance` is left out when there's a `:reversed` warning.
 - A table of up to 400 cells is tested within strata just if some stratum has records in two rows and two columns. The degrees of freedom are the true rank of the summed covariance, which rounding never decides.
 - For each two rows and two columns, the pooled test adds up the smallest of their four expected counts in each stratum that has them all, so many tiny strata can still get the chi-square test. A total that equals `min_expected` isn't small. This is stricter than Mantel and Fleiss's criterion.
-- The outcomes of the exact test within strata are summed tables.
+- The outcomes of the exact test within strata are summed tables. It adds the strata with the most records first, and goes over budget if that order does, even where another would fit.
 - Within strata, a cell's expected count includes the strata that can't be tested. A cell whose excesses cancel exactly is never listed.
 - A stratum with an empty row or column has no odds ratio, and adds nothing to the pooled one.
 - Nothing is added to empty cells. An odds ratio may be 0 or infinite, and then has no interval.

@@ -64,7 +64,7 @@ Ask that before you quote the pooled one. `report.pooled?.homogeneity` answers i
 | `test` | The method and its two-sided p-value. It's Pearson's chi-square with no continuity correction, or Fisher's exact test, for a table of any size, if an expected count is small. |
 | `most_responsible` | The fewest cells that make up half of the chi-square statistic, and any that tie with them. `report.cell(row, column)` looks up any cell. |
 | `odds_ratio` | For a two-by-two table, the odds of the first column in the first row over those in the second. |
-| `strata` | Each stratum's own table and odds ratio. |
+| `strata` | Each stratum's own table and odds ratio. Their names decide only how they're listed. |
 | `pooled` | The `verdict` and `test` within strata, by the generalized Cochran-Mantel-Haenszel test with no continuity correction, or its exact form. Strata that lack categories can leave it fewer degrees of freedom than the whole table has. With only one stratum, it's the whole table's test, so the verdicts agree, and a rough one gives both budget warnings. |
 | `pooled.most_responsible` | The same kind of list within strata, where a cell's expected count is the sum of those in each stratum. The cells make up half of all the contributions, which don't add up to the pooled statistic. |
 | `pooled.odds_ratio` | The Mantel-Haenszel odds ratio, which is none unless the table is two by two. |
@@ -123,7 +123,7 @@ The proofs cover calls that return. They're checked with Ints as the records and
 - The cells most responsible, against whole-number arithmetic on every small table, those within strata against the records, and what `report.cell` returns.
 - That an exact test finishes when its budget is enough. That its other work, such as sorting paths, doesn't keep it running on a hard table.
 - That no warning of a reversal or a budget is given twice.
-- The order of the categories, that the order of the records doesn't matter, and how a report prints.
+- The order of the categories, that the order of the records and the names of the strata don't matter, and how a report prints.
 
 ## What's checked at run time
 It isn't proved that a call never panics. Indexes and integer arithmetic that the compiler couldn't prove safe are checked as they run, so nothing overflows silently.

@@ -281,15 +281,17 @@ fn pool<Row: Key + Copy, Column: Key + Copy, Stratum: Key>(
 ) -> Pooled<Row, Column>? {
   Tabulation { whole, layers, .. } = counted
   if whole.height() * whole.width() > max_pooled_cells { return none }
+  tables = pooled.tables_to_pool(layers)
+  if tables.is_empty() { return none }
 
   // A single stratum is the whole table, and a second test of it could give another verdict.
-  test = try if layers.size == 1 { whole_test } else { pooled.test_strata(layers, options) }
+  test = if layers.size == 1 { try whole_test } else { pooled.test_strata(tables, options) }
   spread = odds.normal_spread(options.significance)
-  odds_ratio = if whole.is_two_by_two() { odds.odds_ratio(layers, spread) } else { none }
+  odds_ratio = if whole.is_two_by_two() { odds.odds_ratio(tables, spread) } else { none }
   Pooled {
     odds_ratio,
     homogeneity: if odds_ratio is some(ratio) {
-      homogeneity.test_ratios(layers, ratio.estimate, options.min_expected)
+      homogeneity.test_ratios(tables, ratio.estimate, options.min_expected)
     } else {
       none
     },

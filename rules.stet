@@ -30,7 +30,7 @@ pub spec fn Report.pooled_heeds_small_counts(self, options: Options) -> Bool {
     and (if @strata.size == 1 {
       identical(@test, some(across.test))
     } else {
-      pooled.suits_strata(across.test, @tables(), options)
+      pooled.suits_strata(across.test, @pooled_tables(), options)
     })
     and (across.test.method == :rough_chi_square) == @warnings.has(:pooled_over_budget)
 }
@@ -39,7 +39,7 @@ pub spec fn Report.pooled_heeds_small_counts(self, options: Options) -> Bool {
 // table has that test.
 pub spec fn Report.has_its_homogeneity_test(self, min_expected: Size) -> Bool {
   if @pooled?.odds_ratio is some(ratio) {
-    homogeneity.is_test_of(@pooled?.homogeneity, @tables(), ratio.estimate, min_expected)
+    homogeneity.is_test_of(@pooled?.homogeneity, @pooled_tables(), ratio.estimate, min_expected)
   } else {
     @pooled?.homogeneity is none
   }
@@ -91,7 +91,9 @@ pub spec fn follows_from(verdict: Verdict, test: Test?, significance: F64) -> Bo
 pub spec fn Report.has_its_odds_ratios(self, significance: F64) -> Bool {
   is_ratio_of(@odds_ratio, [@counts], significance)
     and (every layer in @strata { is_ratio_of(layer.odds_ratio, [layer.counts], significance) })
-    and if @pooled is some(across) { is_ratio_of(across.odds_ratio, @tables(), significance) }
+    and if @pooled is some(across) {
+      is_ratio_of(across.odds_ratio, @pooled_tables(), significance)
+    }
 }
 
 spec fn is_ratio_of(ratio: OddsRatio?, tables: [Counts], significance: F64) -> Bool {
@@ -103,6 +105,9 @@ spec fn is_ratio_of(ratio: OddsRatio?, tables: [Counts], significance: F64) -> B
 }
 
 pub spec fn Report.tables(self) -> [Counts] { @strata.map(layer => layer.counts) }
+
+// The informative strata, each once, in the order that they're added up in.
+spec fn Report.pooled_tables(self) -> [Counts] { pooled.tables_to_pool(@tables()) }
 
 pub spec fn Report.strata_add_up(self) -> Bool {
   @counts.has_shape(@rows.size, @columns.size)

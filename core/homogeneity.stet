@@ -2,16 +2,14 @@
 
 import ./association { Test, chi_square_test }
 import ./counts { Counts }
-import ./pooled { informative, is_informative }
 
-// Runs Breslow and Day's test with Tarone's correction, where `ratio` is the layers' pooled odds
-// ratio. It has no exact form here, so it's marked as rough if any fitted count is small, or the
-// strata are too many for their size.
-pub fn test_ratios(layers: [Counts], ratio: F64, min_expected: Size) -> Test? {
-  require layers.all(layer => layer.is_two_by_two())
-  claim is_test_of(result, layers, ratio, min_expected)
+// Runs Breslow and Day's test with Tarone's correction, on informative tables whose pooled odds
+// ratio is `ratio`. It has no exact form here, so it's marked as rough if any fitted count is
+// small, or the strata are too many for their size.
+pub fn test_ratios(tables: [Counts], ratio: F64, min_expected: Size) -> Test? {
+  require tables.all(counts => counts.is_two_by_two())
+  claim is_test_of(result, tables, ratio, min_expected)
 
-  tables = layers.filter(layer => is_informative(layer))
   if tables.size < 2 { return none }
   test = chi_square_test(statistic(tables, ratio), tables.size - 1)
   limit = F64(min_expected) * (1.0 - rounding_allowance)
@@ -89,11 +87,9 @@ fn smaller_fitted(diagonal: (F64, F64), others: (F64, F64), ratio: F64) -> F64 {
   2.0 * ratio * row * column / (gap + ratio * (row + column) + discriminant.sqrt())
 }
 
-// There's a test just if two strata are informative, and it's made from those alone. Its p-value is
-// the chi-square one, which is marked as rough just if a fitted count is small, or the strata are
-// too many for their size.
-pub spec fn is_test_of(found: Test?, layers: [Counts], ratio: F64, min_expected: Size) -> Bool {
-  tables = informative(layers)
+// There's a test just if there are two tables. Its p-value is the chi-square one, which is marked
+// as rough just if a fitted count is small, or the strata are too many for their size.
+pub spec fn is_test_of(found: Test?, tables: [Counts], ratio: F64, min_expected: Size) -> Bool {
   test = found else return tables.size < 2
   has_small_count = any counts in tables {
     Fit.of(counts, ratio).smallest < F64(min_expected) * (1.0 - 1e-9)

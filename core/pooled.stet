@@ -9,19 +9,28 @@ import ./mantel_haenszel { Statistic, statistic }
 import ./small_counts { has_room_to_vary, together_expect }
 import ./summed
 
-// Runs the Cochran-Mantel-Haenszel test, or its exact form if expected counts are small. This is
-// none if no stratum has records in two rows and two columns.
-pub fn test_strata(layers: [Counts], options: Options) -> Test? {
-  require layers.all(
-    layer => layer.height() == layers[0].height() and layer.width() == layers[0].width()
-  )
-  claim (result is none) == informative(layers).is_empty()
-  claim if result is some(test) { suits_strata(test, layers, options) }
+// Returns the informative strata, in an order that only their counts decide. An exact test's steps
+// and the rounding of every sum depend on that order, so the strata's names mustn't set it.
+pub fn tables_to_pool(layers: [Counts]) -> List<Counts> {
+  claim is_permutation(result, informative(layers))
 
   // A single row or column leaves only one possible table, which says nothing.
-  tables = layers.filter(layer => is_informative(layer))
-  prove identical(tables, informative(layers))
-  if tables.is_empty() { return none }
+  var tables = layers.filter(layer => is_informative(layer))
+
+  // The largest go first, since adding their many outcomes to a sum of others takes more steps.
+  tables.sort_with((a, b) => a.total > b.total or (a.total == b.total and a.cells < b.cells))
+  tables
+}
+
+// Runs the Cochran-Mantel-Haenszel test, or its exact form if expected counts are small. Each table
+// has to be informative.
+pub fn test_strata(tables: [Counts], options: Options) -> Test {
+  require not tables.is_empty()
+  require tables.all(
+    counts => counts.height() == tables[0].height() and counts.width() == tables[0].width()
+  )
+  claim suits_strata(result, tables, options)
+
   Statistic { value, degrees_of_freedom } = statistic(tables)
   approximate = chi_square_test(value, degrees_of_freedom)
   if has_room_to_vary(tables, tables[0].height(), tables[0].width(), options.min_expected) {
@@ -35,7 +44,7 @@ pub fn test_strata(layers: [Counts], options: Options) -> Test? {
   Test { ..approximate, method: :exact, p_value }
 }
 
-pub fn is_informative(layer: Counts) -> Bool {
+fn is_informative(layer: Counts) -> Bool {
   claim result == (has_two(layer.row_totals) and has_two(layer.column_totals))
 
   layer.row_totals.count(total => total > 0) > 1
@@ -106,8 +115,7 @@ spec fn has_two(totals: [Size]) -> Bool { totals.count(total => total > 0) >= 2 
 
 // The test is the chi-square one just if expected counts are large enough. Otherwise it's exact, or
 // else it's marked as rough and the exact test exceeds its budget.
-pub spec fn suits_strata(test: Test, layers: [Counts], options: Options) -> Bool {
-  tables = informative(layers)
+pub spec fn suits_strata(test: Test, tables: [Counts], options: Options) -> Bool {
   not tables.is_empty()
     and (test.method == :chi_square) == together_expect(
       tables,

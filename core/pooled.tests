@@ -3,7 +3,7 @@ import ./fisher
 import ./helpers { Few, agree, berkeley, choose, corner_of, counts_of, drawn_strata }
 
 fn tested(layers: [Counts], options: Options = Options {}) -> Test {
-  test_strata(layers, options) else panic("some stratum has no empty margin")
+  test_strata(tables_to_pool(layers), options)
 }
 
 // Rabbits that were cured or died, by the delay before penicillin, at five doses (R's manual).
@@ -31,8 +31,8 @@ test "small strata get the exact test, or a rough one over budget" {
 }
 
 test "the exact test pays for each pair of a total so far and a stratum's outcome" {
-  // Three doses are informative, with 4, 5 and 2 outcomes.
-  needed = 4 + 4 * 5 + 8 * 2
+  // Three doses are informative, with 4, 2 and 5 outcomes in the order that they're pooled.
+  needed = 4 + 4 * 2 + 5 * 5
   expect tested(rabbits(), Options { exact_budget: needed }).method == :exact
   expect tested(rabbits(), Options { exact_budget: needed - 1 }).method == :rough_chi_square
 }
@@ -61,7 +61,8 @@ test "chi-square is never trusted with a total that hardly varies, however the s
   for _ in 0..2_000 {
     tables = List.filled_by(1 + rng.below(4), _ => lopsided_table(edit rng))
     min_expected = 1 + rng.below(8)
-    if test_strata(tables, Options { min_expected })?.method != :chi_square { continue }
+    if tables_to_pool(tables).is_empty() { continue }
+    if tested(tables, Options { min_expected }).method != :chi_square { continue }
     expect tables.sum(counts => first_cell_variance(counts)) >= F64(min_expected) / 4.0
     trusted += 1
   }
@@ -100,7 +101,7 @@ test "matched pairs get McNemar's test, and the sign test when few disagree" {
   expect many.method == :chi_square and agree(many.statistic, 6.4)
   few = tested(List.filled(8, first) + [second] + alike)
   expect few.method == :exact and agree(few.p_value, 20.0 / 512.0)
-  expect test_strata(alike, Options {}) is none
+  expect tables_to_pool(alike).is_empty()
 }
 
 test "the exact test of one stratum is Fisher's" (cells: [[Few; 4]; 4]) {
