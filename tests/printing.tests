@@ -85,6 +85,18 @@ test "a p-value is printed in full down to 0.0001" {
   expect "{whole([[9, 0], [0, 9]])}".contains("(exact test, p < 0.0001)")
 }
 
+test "a number that rounds up to a power of ten still has three digits" {
+  expect "{whole([[3, 0], [0, 3]])}".contains("(exact test, p = 0.100)")
+  expect "{whole([[5000, 5000], [5001, 5000]])}".ends_with(": 1.00 (0.946 to 1.06)")
+  expect "{whole([[9997, 1000], [1000, 1000]])}".ends_with(": 10.0 (8.96 to 11.1)")
+}
+
+test "a tiny or a huge number has an exponent" {
+  expect "{by_site([[[1, 0], [100_000, 1]], [[30, 20], [20, 0]]])}".contains(
+    "\n  pooled across strata: 0.00000175 (4.32e-131 to 7.09e118)\n"
+  )
+}
+
 test "a line break in a category can't add a verdict to the report" {
   answers = List<Text>.filled(9, "tea") + List<Text>.filled(9, "other\nVerdict: untestable")
   report = crosstab.analyze(answers, answer => answer == "tea", answer => answer)
