@@ -32,5 +32,6 @@ None.
 - Strata that all have the same odds ratio have a homogeneity statistic of exactly 0, and a p-value of 1. That includes a ratio of 0 or infinity, where the formula would divide 0 by 0.
 - A fitted count within one part in a billion of `min_expected` isn't small.
 - A printed report lists the cells most responsible only if their own verdict, the whole table's or the pooled one, is `:associated`.
+- A printed number that's just halfway rounds up. Its size before rounding decides whether it has an exponent, so 0.0000009999 is 1.00e-6. A statistic always has two decimal places, and a p-value below 0.0001 is "p < 0.0001".
 - A printed report or warning shows each control character in a category, such as a line break, as U+FFFD. The report's fields keep the category as it is.
 - A text that spells a number is sorted as that number, to at least 15 digits.

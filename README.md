@@ -39,6 +39,8 @@ That prints `Rome, coffee: 6, not 2.625` and `York, coffee: 0, not 3.375`. A cat
       no evidence that the strata differ (chi-square = 0.97, df = 1, p = 0.326)
     Within strata: no evidence of an association (chi-square = 2.43, df = 1, p = 0.119)
 
+P-values, odds ratios and expected counts print with three digits, as in 0.100 or 10.0, or as whole numbers from 1000. One that's above 0 and below a millionth, or is at least a billion, has an exponent, as in 4.32e-131.
+
 ## Which verdict answers which question
 | Your question | The verdict |
 |-|-|

@@ -2,6 +2,7 @@
 
 part of crosstab
 
+import printf
 import unicode
 
 Report<Row: Key + Copy + Shown, Column: Key + Copy + Shown, Stratum: Key + Shown> is Shown {
@@ -139,9 +140,22 @@ fn ratio_text(ratio: OddsRatio?) -> Text {
   "{rounded(estimate)} ({rounded(range.low)} to {rounded(range.high)})"
 }
 
-// Rounds a number that isn't negative to three digits, or to a whole number if it's larger.
+// Rounds a number that isn't negative to three digits, or to a whole number if it's larger. A tiny
+// or a huge one has three digits and an exponent.
 fn rounded(number: F64) -> Text {
   if number == 0.0 { return "0" }
   if number == F64.infinity() { return "infinite" }
-  number.to_fixed((2.0 - number.log10().floor()).to_int_clamped(0, 100))
+  (digits, power) = three_digits(number) else return "{number}"
+  if number < 1e-6 or number >= 1e9 { return "{digits / 100}.{(digits % 100).zero_pad(2)}e{power}" }
+  number.to_fixed(max(2 - power, 0))
+}
+
+// Rounds a positive number to three digits, and returns them with the first one's power of ten.
+// This is none for a NaN.
+fn three_digits(number: F64) -> (Int, Int)? {
+  // printf would round a tie to even, and not up as to_fixed does, so this asks for spare digits.
+  (mantissa, exponent) = printf.format_double(number, 'e', 40).cut('e')
+  power = try exponent?.to_int()
+  digits = (try mantissa.replace(".", "")[..4].to_int() + 5) / 10
+  if digits == 1000 { (100, power + 1) } else { (digits, power) }
 }
