@@ -94,9 +94,9 @@ Both functions take options last, as in `crosstab.Options { significance: 0.01 }
 | `min_expected` | 5 | The expected count below which a test is exact, or the test of homogeneity is rough. |
 | `exact_budget` | 20,000,000 | The steps that each exact test may take. The default is up to a few seconds, and some hundreds of megabytes. |
 
-Counting takes one pass, at millions of records a second. Memory grows with rows × columns × strata, and the search for reversals with rows² × columns × strata, which no budget limits. So don't use an id as a row. A table of 50 by 50 in 50,000 strata takes about 40 seconds and a gigabyte.
+Counting takes one pass, at millions of records a second. Memory grows with rows × columns × strata, and the search for reversals with rows² × columns and at worst with rows × records, which no budget limits. So don't use an id as a row. In 50,000 matched pairs or households of three, a table of 50 by 50, 200 by 2 or 20 by 20 takes one or two seconds, and up to about a gigabyte.
 
-With a million records in 1,000 strata, a report on a 10 by 10 table takes well under a second, and one on 20 by 20 about a second, plus any exact test. The same 20 by 20 table in 50,000 strata takes about 12 seconds and 500 megabytes.
+With a million records in 1,000 strata, a report on a 10 by 10 table takes well under a second, and one on 20 by 20 about a second, plus any exact test. In 50,000 strata, the 20 by 20 table takes about 7 seconds and 500 megabytes. One of 50 by 50 takes a gigabyte and a second, or up to 6 seconds if each stratum lies in one row or one column.
 
 ## What's proved
 - **Counts.** Each cell holds exactly the number of records with its categories. The cells add up to the margins and to the number of records used, the strata add up to the whole table, and the records used and skipped add up to all of them.
@@ -105,7 +105,7 @@ With a million records in 1,000 strata, a report on a 10 by 10 table takes well 
 - **The pooled test.** A table gets one just if it has up to 400 cells, and some stratum has records in two rows and two columns. With only one stratum, it's the whole table's test in every field, and has the same verdict. Its method and `:pooled_over_budget` follow the rule above, except, with more strata, in what counts as small. Take any two rows and two columns that some stratum has all of, and add up the smallest of their four expected counts in each such stratum. Counts are small if any of those sums is below `min_expected`.
 - **Verdicts.** The whole table's verdict and the pooled one are each `:associated` just if their own p-value is at or below `significance`, with one part in a billion allowed for rounding.
 - **Unconfirmed verdicts.** With strata, `:explained_by_strata`, `:hidden_by_strata` and `:untested_within_strata` are each given just in the case that's listed above, once, and after any other warning. So a tested table with no warnings has the same verdict within its strata.
-- **Odds ratios.** The whole table's, each stratum's and the pooled one are each worked out from their own tables, with your `significance`.
+- **Odds ratios.** The whole table's and each stratum's are worked out from their own tables, and the pooled one from the informative strata, all with your `significance`.
 - **The test of homogeneity.** There is one just if there's a pooled odds ratio and at least two informative strata. It's worked out from those strata and that ratio, with one degree of freedom fewer than their number, and it's rough just if some stratum's smallest fitted count is below `min_expected`, or the sum of 1/n is above √df / 4, by more than one part in a billion. Fitting the counts is only tested.
 - **Strata that disagree.** There's a warning just if that test's p-value is at or below `significance`, with a verdict's allowance for rounding. It's `:strata_may_disagree` if the test is rough, and `:strata_disagree` if not. It's given once, after any warning of a reversal or a budget, and it replaces no other warning.
 - **Reversals.** An effect gets `:reversed` just if some stratum points against it and none agrees. An effect compares a row with another row, or with all the rest, so one between two of three or more columns isn't covered. The warning may put it the other way round, as in "less common for b than for a".
@@ -124,7 +124,8 @@ The proofs cover calls that return. They're checked with Ints as the records and
 - That no number in a report is NaN.
 - The cells most responsible, against whole-number arithmetic on every small table, those within strata against the records, and what `report.cell` returns.
 - That an exact test finishes when its budget is enough. That its other work, such as sorting paths, doesn't keep it running on a hard table.
-- That no warning of a reversal or a budget is given twice.
+- That no warning of a reversal or a budget is given twice, and the order of the reversals.
+- That strata that share an odds ratio seldom get `:strata_disagree`, and that very many small strata take seconds.
 - The order of the categories, that the order of the records and the names of the strata don't matter, and how a report prints.
 
 ## What's checked at run time
