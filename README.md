@@ -108,6 +108,7 @@ With a million records in 1,000 strata, a report on a 10 by 10 table takes well 
 - **Odds ratios.** The whole table's and each stratum's are worked out from their own tables, and the pooled one from the informative strata, all with your `significance`.
 - **The test of homogeneity.** There is one just if there's a pooled odds ratio and at least two informative strata. It's worked out from those strata and that ratio, with one degree of freedom fewer than their number, and it's rough just if some stratum's smallest fitted count is below `min_expected`, or the sum of 1/n is above √df / 4, by more than one part in a billion. Fitting the counts is only tested.
 - **Strata that disagree.** There's a warning just if that test's p-value is at or below `significance`, with a verdict's allowance for rounding. It's `:strata_may_disagree` if the test is rough, and `:strata_disagree` if not. It's given once, after any warning of a reversal or a budget, and it replaces no other warning.
+- **The strata's names.** The pooled test, the pooled odds ratio and the test of homogeneity are worked out from one list of the informative strata, which is the same whatever order the strata are listed in. That renaming them leaves the rest of a report alone is only tested.
 - **Reversals.** An effect gets `:reversed` just if some stratum points against it and none agrees. An effect compares a row with another row, or with all the rest, so one between two of three or more columns isn't covered. The warning may put it the other way round, as in "less common for b than for a".
 - **Reversals on balance.** `:reversed_on_balance` is given just if there's no `:reversed` warning, and the pooled odds ratio is on the other side of 1 from the whole table's, by more than one part in a billion.
 - **Without strata.** `analyze` gives no warning but `:over_budget`, and nothing pooled.

@@ -13,13 +13,18 @@ import ./summed
 // and the rounding of every sum depend on that order, so the strata's names mustn't set it.
 pub fn tables_to_pool(layers: [Counts]) -> List<Counts> {
   claim is_permutation(result, informative(layers))
+  claim result.sorted(goes_before)
 
   // A single row or column leaves only one possible table, which says nothing.
   var tables = layers.filter(layer => is_informative(layer))
-
-  // The largest go first, since adding their many outcomes to a sum of others takes more steps.
-  tables.sort_with((a, b) => a.total > b.total or (a.total == b.total and a.cells < b.cells))
+  proof can_be_sorted(tables)
+  tables.sort_with(goes_before)
   tables
+}
+
+// The largest go first, since adding their many outcomes to a sum of others takes more steps.
+fn goes_before(first: Counts, second: Counts) -> Bool {
+  first.total > second.total or (first.total == second.total and first.cells < second.cells)
 }
 
 // Runs the Cochran-Mantel-Haenszel test, or its exact form if expected counts are small. Each table
@@ -133,4 +138,58 @@ pub spec fn suits_strata(test: Test, tables: [Counts], options: Options) -> Bool
         exact_p_value(tables, options.exact_budget) fails _ and test.is_approximate()
       :chi_square => test.is_approximate()
     }
+}
+
+// Renaming the strata only reorders them, and that leaves the very same tables to pool.
+pub proof fn order_is_ignored(layers: [Counts], reordered: [Counts]) {
+  require is_permutation(layers, reordered)
+  claim identical(tables_to_pool(layers), tables_to_pool(reordered))
+
+  spec ours = tables_to_pool(layers)
+  spec theirs = tables_to_pool(reordered)
+  prove is_permutation(informative(layers), informative(reordered))
+  prove is_permutation(ours, theirs)
+  prove every counts in theirs { counts.row_totals.size > 0 }
+  prove every at in 1..theirs.size {
+    goes_before(theirs[at - 1], theirs[at]) or identical(theirs[at - 1], theirs[at])
+  } by {
+    only_equals_tie(theirs[at - 1], theirs[at])
+  }
+
+  permutation_sorted(ours, theirs, goes_before)
+}
+
+proof fn only_equals_tie(first: Counts, second: Counts) {
+  require first.row_totals.size > 0
+  claim goes_before(first, second) or goes_before(second, first) or identical(first, second)
+
+  prove first.cells < second.cells
+    or second.cells < first.cells
+    or identical(first.cells, second.cells)
+  prove if identical(first.cells, second.cells) { identical(first, second) }
+}
+
+proof fn is_an_order(a: Counts, b: Counts, c: Counts) {
+  claim not (goes_before(a, b) and goes_before(b, a))
+  claim if goes_before(a, c) { goes_before(a, b) or goes_before(b, c) }
+}
+
+proof fn can_be_sorted(tables: [Counts]) {
+  claim is_strict_weak_order(tables, goes_before)
+
+  prove every a in tables {
+    every b in tables { not (goes_before(a, b) and goes_before(b, a)) }
+  } by {
+    is_an_order(a, b, a)
+  }
+
+  prove every a in tables {
+    every b in tables {
+      every c in tables {
+        not goes_before(a, c) or goes_before(a, b) or goes_before(b, c)
+      }
+    }
+  } by {
+    is_an_order(a, b, c)
+  }
 }
