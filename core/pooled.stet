@@ -145,10 +145,7 @@ pub proof fn order_is_ignored(layers: [Counts], reordered: [Counts]) {
   require is_permutation(layers, reordered)
   claim identical(tables_to_pool(layers), tables_to_pool(reordered))
 
-  spec ours = tables_to_pool(layers)
   spec theirs = tables_to_pool(reordered)
-  prove is_permutation(informative(layers), informative(reordered))
-  prove is_permutation(ours, theirs)
   prove every counts in theirs { counts.row_totals.size > 0 }
   prove every at in 1..theirs.size {
     goes_before(theirs[at - 1], theirs[at]) or identical(theirs[at - 1], theirs[at])
@@ -156,21 +153,16 @@ pub proof fn order_is_ignored(layers: [Counts], reordered: [Counts]) {
     only_equals_tie(theirs[at - 1], theirs[at])
   }
 
-  permutation_sorted(ours, theirs, goes_before)
+  // Both lists are sorted and have the same tables, and without ties there's only one such list.
+  permutation_sorted(tables_to_pool(layers), theirs, goes_before)
 }
 
 proof fn only_equals_tie(first: Counts, second: Counts) {
   require first.row_totals.size > 0
   claim goes_before(first, second) or goes_before(second, first) or identical(first, second)
-
-  prove first.cells < second.cells
-    or second.cells < first.cells
-    or identical(first.cells, second.cells)
-  prove if identical(first.cells, second.cells) { identical(first, second) }
 }
 
-proof fn is_an_order(a: Counts, b: Counts, c: Counts) {
-  claim not (goes_before(a, b) and goes_before(b, a))
+proof fn ranks_any_third(a: Counts, b: Counts, c: Counts) {
   claim if goes_before(a, c) { goes_before(a, b) or goes_before(b, c) }
 }
 
@@ -179,8 +171,6 @@ proof fn can_be_sorted(tables: [Counts]) {
 
   prove every a in tables {
     every b in tables { not (goes_before(a, b) and goes_before(b, a)) }
-  } by {
-    is_an_order(a, b, a)
   }
 
   prove every a in tables {
@@ -190,6 +180,6 @@ proof fn can_be_sorted(tables: [Counts]) {
       }
     }
   } by {
-    is_an_order(a, b, c)
+    ranks_any_third(a, b, c)
   }
 }

@@ -44,8 +44,6 @@ fn Holders.of(row: Size, width: Size, layers: [Counts]) -> Holders {
 
   var holders = Holders { of_row: [], of_cells: List.filled(width, List<Size>()) }
   for at, layer in layers {
-    invariant every done in 0..at { holders.lists(done, layers[done], row) }
-
     if layer.row_totals[row] > 0 { holders.add(at, layer.cells[row]) }
   }
 
