@@ -148,3 +148,32 @@ test "a larger table prints its verdict within strata, and no odds ratios" {
       c, x: 15 observed, 25.3 expected
     """)
 }
+
+test "an interval can leave out 1 beside an exact test that finds no evidence" {
+  report = crosstab.analyze(
+    answers_of([[[5, 1], [1, 5]]]),
+    one => Char("ab"[one.group]),
+    one => Char("wx"[one.choice]),
+  )
+
+  expect report.warnings.is_empty()
+  expect "{report}".ends_with("""
+
+    Verdict: no evidence of an association (exact test, p = 0.0801)
+    Odds ratio of w, for a against b: 25.0 (1.20 to 521)
+    """)
+}
+
+test "a skipped record is reported above the verdict, and strata named 9 and 10 are in that order" {
+  names: List<Text?> = ["10", "9", none]
+  report = crosstab.analyze_by_stratum(
+    answers_of([[[80, 20], [20, 80]], [[20, 80], [80, 20]], [[0], [0], [1]]]),
+    one => Char("abc"[one.group]),
+    one => Char("wx"[one.choice]),
+    one => names[one.site],
+  )
+
+  expect report.rows == ['a', 'b'] and report.warnings == [:strata_disagree]
+  expect "{report}".contains("\nSkipped 1 record that lacked a category.\nVerdict: ")
+  expect "{report}".contains("\n  in 9: 0.0625 (0.0313 to 0.125)\n  in 10: 16.0 (8.00 to 32.0)\n")
+}

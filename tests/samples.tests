@@ -28,3 +28,13 @@ pub fn by_site(sites: [List<List<Int>>], options: Options = Options {}) -> Repor
     options,
   )
 }
+
+// The same report, with the groups named a, b and c, and the choices w, x and y.
+pub fn lettered(sites: [List<List<Int>>]) -> Report<Char, Char, Int> {
+  crosstab.analyze_by_stratum(
+    answers_of(sites),
+    one => Char("abc"[one.group]),
+    one => Char("wxy"[one.choice]),
+    one => one.site,
+  )
+}

@@ -1,5 +1,5 @@
-import crosstab { Effect, OddsRatio, Options }
-import ./samples { by_site }
+import crosstab { Effect, OddsRatio, Options, Warning }
+import ./samples { by_site, lettered }
 
 test "kidney stones: the treatment that looks worse is better for each size of stone" {
   report = by_site([[[81, 6], [234, 36]], [[192, 71], [55, 25]]])
@@ -119,4 +119,39 @@ test "two strata that each expect 0.08 of a record in some cell get the exact te
 test "no cell is responsible within strata whose excesses cancel" {
   tenth: List<List<Int>> = [[1, 0], [8, 1]]
   expect by_site([tenth, tenth, tenth, [[0, 1], [3, 6]]]).pooled?.most_responsible.size == 0
+}
+
+fn reversal_in_w(row: Char, other_row: Char?, is_more_often: Bool) -> Warning<Char, Char> {
+  :reversed(Effect { row, other_row, column: 'w', is_more_often })
+}
+
+test "reversals come row by row, and each row's comparison with the rest is its last" {
+  report = lettered([[[18, 2], [60, 40], [35, 15]], [[40, 60], [2, 18], [15, 35]]])
+  expect report.warnings == [
+    reversal_in_w('a', 'b', is_more_often: false),
+    reversal_in_w('a', 'c', is_more_often: false),
+    reversal_in_w('a', none, is_more_often: false),
+    reversal_in_w('b', 'c', is_more_often: true),
+    reversal_in_w('b', none, is_more_often: true),
+    :hidden_by_strata,
+  ]
+  expect "{report}".contains(
+    "\nWarning: overall, w is less common for a than for the rest, but the strata show the opposite\n"
+  )
+}
+
+test "effects compare rows, so one between two of three columns isn't flagged" {
+  wide = lettered([[[30, 10, 80], [40, 30, 60]], [[30, 60, 40], [10, 20, 40]]])
+  tall = lettered([[[30, 40], [10, 30], [80, 60]], [[30, 10], [60, 20], [40, 40]]])
+  expect wide.warnings.is_empty()
+  expect tall.warnings == [reversal_in_w('a', 'b', is_more_often: false)]
+  report = each(wide, tall)
+  expect report.test?.p_value.to_fixed(6) == "0.774388"
+  expect report.pooled?.test.p_value.to_fixed(6) == "0.963558"
+}
+
+test "two records decide the strata's direction if the other strata have none" {
+  report = lettered([[[80, 20], [8, 2]], [[2, 8], [20, 80]], [[0, 1], [1, 0]]])
+  expect report.warnings == [reversal_in_w('a', 'b', is_more_often: true), :explained_by_strata]
+  expect "{report}".contains("\n  pooled across strata: 0.853 (0.278 to 2.62)\n")
 }

@@ -1,6 +1,6 @@
 // The test within strata, for tables that are larger than two by two.
 
-import crosstab { Options, Pooled, Report }
+import crosstab { Options, Pooled, Report, Test }
 import ../core/helpers { agree }
 import ./samples { by_site }
 
@@ -110,4 +110,21 @@ test "a single stratum doesn't explain its own effect" {
   expect summary(report, 7) == "chi_square 3.888455, df 1, p 0.0486191"
   expect report.verdict == :associated and pooled_of(report).verdict == :associated
   expect "{report}".contains("\n  pooled across strata: 4.40 (0.975 to 19.9)\n")
+}
+
+test "the only informative stratum of two gets a pooled test of its own" {
+  report = by_site([[[10, 5], [5, 11]], [[1, 0], [0, 0]]])
+  expect report.test is some(test)
+    and test.method == :chi_square
+    and agree(test.statistic, 4.5)
+    and test.p_value.to_fixed(7) == "0.0338949"
+  expect summary(report, 7) == "chi_square 3.763021, df 1, p 0.0523978"
+  expect pooled_of(report).homogeneity is none and report.warnings == [:explained_by_strata]
+}
+
+test "opposite effects in a larger table cancel, with no warning" {
+  report = by_site([[[80, 20], [20, 80], [50, 50]], [[20, 80], [80, 20], [50, 50]]])
+  nothing = Test { method: :chi_square, p_value: 1.0, statistic: 0.0, degrees_of_freedom: 2 }
+  expect report.test == nothing and pooled_of(report).test == nothing
+  expect pooled_of(report).homogeneity is none and report.warnings.is_empty()
 }
