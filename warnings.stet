@@ -1,0 +1,67 @@
+// Decides which warnings a report gets.
+
+part of crosstab
+
+fn warnings_from_strata<Row: Key + Copy, Column: Key + Copy, Stratum: Key>(
+  counted: Tabulation<Row, Column, Stratum>,
+  across: Pooled<Row, Column>?,
+) -> List<Warning<Row, Column>> {
+  claim flags_the_reversals(result, counted.rows, counted.columns, counted.whole, counted.layers)
+  claim if counted.whole.has_shape(2, 2) or across?.odds_ratio is none {
+    flags_the_balance(result, across, counted.whole)
+  }
+
+  claim not result.has(:over_budget)
+  claim not result.has(:strata_disagree) and not result.has(:strata_may_disagree)
+  claim result.has(:pooled_over_budget) == (across?.test.method == :rough_chi_square)
+
+  Tabulation { rows, columns, whole, layers, .. } = counted
+  var warnings = reversal.reversals(whole, layers)
+    .map(found => Warning<Row, Column>.reversed(effect_of(found, rows, columns, whole)))
+  prove warnings.is_empty() or warnings[0] is :reversed(_)
+  if across is some(Pooled { odds_ratio, test, .. }) {
+    if warnings.is_empty() and odds_ratio is some(ratio) and points_against(ratio, whole) {
+      warnings.push(:reversed_on_balance)
+    }
+
+    if test.method == :rough_chi_square { warnings.push(:pooled_over_budget) }
+  }
+
+  warnings
+}
+
+// Says why the test within strata doesn't confirm the whole table's verdict, if it doesn't.
+fn doubt_about<Row: Key, Column: Key>(whole: Verdict, within: Verdict?) -> Warning<Row, Column>? {
+  match (whole, within) {
+    (:associated, some(:no_evidence)) => :explained_by_strata
+    (:no_evidence, some(:associated)) => :hidden_by_strata
+    (:associated | :no_evidence, none) => :untested_within_strata
+    else => none
+  }
+}
+
+fn effect_of<Row: Key + Copy, Column: Key + Copy>(
+  comparison: Comparison,
+  rows: [Row],
+  columns: [Column],
+  whole: Counts,
+) -> Effect<Row, Column> {
+  Effect {
+    row: rows[comparison.row],
+    other_row: comparison.other_row.map(other => rows[other]),
+    column: columns[comparison.column],
+    is_more_often: reversal.direction(comparison, whole) > 0,
+  }
+}
+
+// A pooled odds ratio is a ratio of rounded sums, so one that's this close to 1 has no direction.
+const rounding_allowance = 1e-9
+
+fn points_against(ratio: OddsRatio, whole: Counts) -> Bool {
+  claim if whole.has_shape(2, 2) { result == is_across_one(ratio.estimate, whole) }
+
+  proof lean_is_effect(whole)
+  overall = reversal.direction(Comparison { row: 0, other_row: 1, column: 0 }, whole)
+  (overall > 0 and ratio.estimate < 1.0 - rounding_allowance)
+    or (overall < 0 and ratio.estimate > 1.0 + rounding_allowance)
+}
