@@ -137,16 +137,7 @@ pub fn analyze_by_stratum<Record: Any, Row: Key + Copy + Shown, Column: Key + Co
   counted = tabulate(records, record => (try row(record), try column(record), try stratum(record)))
   var report = report_on_whole(counted, records.size, options)
   report.pooled = pool(counted, report.test, options)
-  report.warnings.append(warnings_from_strata(counted, report.pooled))
-  if association.verdict(report.pooled?.homogeneity, options) == :associated {
-    is_rough = report.pooled?.homogeneity?.method == :rough_chi_square
-    report.warnings.push(if is_rough { :strata_may_disagree } else { :strata_disagree })
-  }
-
-  if doubt_about<Row, Column>(report.verdict, report.pooled?.verdict) is some(doubt) {
-    report.warnings.push(doubt)
-  }
-
+  report.warnings = warnings_with_strata(counted, report.test, report.pooled, options)
   report.strata = layers_of(counted.strata, take counted.layers, options)
   proof textbook_is_paradox(report.counts, report.tables())
   report
@@ -180,7 +171,7 @@ fn report_on_whole<Row: Key + Copy, Column: Key + Copy, Stratum: Key>(
     odds_ratio: odds_ratio_of(whole, odds.normal_spread(options.significance)),
     strata: [],
     pooled: none,
-    warnings: if test?.method == :rough_chi_square { [:over_budget] } else { [] },
+    warnings: warnings_without_strata(test),
   }
 }
 

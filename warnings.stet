@@ -2,7 +2,36 @@
 
 part of crosstab
 
-fn warnings_from_strata<Row: Key + Copy, Column: Key + Copy, Stratum: Key>(
+// Returns all the warnings of a report that has strata, in the order that it gives them.
+fn warnings_with_strata<Row: Key + Copy, Column: Key + Copy, Stratum: Key>(
+  counted: Tabulation<Row, Column, Stratum>,
+  whole_test: Test?,
+  across: Pooled<Row, Column>?,
+  options: Options,
+) -> List<Warning<Row, Column>> {
+  var warnings = warnings_without_strata<Row, Column>(whole_test)
+  warnings.append(reversal_warnings(counted, across))
+  if is_rough(across?.test) { warnings.push(:pooled_over_budget) }
+  if across?.homogeneity is some(test) and association.is_significant(test, options) {
+    warnings.push(if is_rough(test) { :strata_may_disagree } else { :strata_disagree })
+  }
+
+  whole_verdict = association.verdict(whole_test, options)
+  if doubt_about<Row, Column>(whole_verdict, across?.verdict) is some(doubt) {
+    warnings.push(doubt)
+  }
+
+  warnings
+}
+
+fn warnings_without_strata<Row: Key, Column: Key>(whole_test: Test?) -> List<Warning<Row, Column>> {
+  if is_rough(whole_test) { [:over_budget] } else { [] }
+}
+
+fn is_rough(test: Test?) -> Bool { test?.method == :rough_chi_square }
+
+// Returns a warning for each effect that the strata reverse, or else any of a reversal on balance.
+fn reversal_warnings<Row: Key + Copy, Column: Key + Copy, Stratum: Key>(
   counted: Tabulation<Row, Column, Stratum>,
   across: Pooled<Row, Column>?,
 ) -> List<Warning<Row, Column>> {
@@ -11,33 +40,17 @@ fn warnings_from_strata<Row: Key + Copy, Column: Key + Copy, Stratum: Key>(
     flags_the_balance(result, across, counted.whole)
   }
 
-  claim not result.has(:over_budget)
-  claim not result.has(:strata_disagree) and not result.has(:strata_may_disagree)
-  claim result.has(:pooled_over_budget) == (across?.test.method == :rough_chi_square)
+  claim every warning in result { warning is :reversed(_) | :reversed_on_balance }
 
   Tabulation { rows, columns, whole, layers, .. } = counted
   var warnings = reversal.reversals(whole, layers)
     .map(found => Warning<Row, Column>.reversed(effect_of(found, rows, columns, whole)))
   prove warnings.is_empty() or warnings[0] is :reversed(_)
-  if across is some(Pooled { odds_ratio, test, .. }) {
-    if warnings.is_empty() and odds_ratio is some(ratio) and points_against(ratio, whole) {
-      warnings.push(:reversed_on_balance)
-    }
-
-    if test.method == :rough_chi_square { warnings.push(:pooled_over_budget) }
+  if warnings.is_empty() and across?.odds_ratio is some(ratio) and points_against(ratio, whole) {
+    warnings.push(:reversed_on_balance)
   }
 
   warnings
-}
-
-// Says why the test within strata doesn't confirm the whole table's verdict, if it doesn't.
-fn doubt_about<Row: Key, Column: Key>(whole: Verdict, within: Verdict?) -> Warning<Row, Column>? {
-  match (whole, within) {
-    (:associated, some(:no_evidence)) => :explained_by_strata
-    (:no_evidence, some(:associated)) => :hidden_by_strata
-    (:associated | :no_evidence, none) => :untested_within_strata
-    else => none
-  }
 }
 
 fn effect_of<Row: Key + Copy, Column: Key + Copy>(
@@ -64,4 +77,14 @@ fn points_against(ratio: OddsRatio, whole: Counts) -> Bool {
   overall = reversal.direction(Comparison { row: 0, other_row: 1, column: 0 }, whole)
   (overall > 0 and ratio.estimate < 1.0 - rounding_allowance)
     or (overall < 0 and ratio.estimate > 1.0 + rounding_allowance)
+}
+
+// Says why the test within strata doesn't confirm the whole table's verdict, if it doesn't.
+fn doubt_about<Row: Key, Column: Key>(whole: Verdict, within: Verdict?) -> Warning<Row, Column>? {
+  match (whole, within) {
+    (:associated, some(:no_evidence)) => :explained_by_strata
+    (:no_evidence, some(:associated)) => :hidden_by_strata
+    (:associated | :no_evidence, none) => :untested_within_strata
+    else => none
+  }
 }

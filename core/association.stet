@@ -32,10 +32,15 @@ pub type Verdict = associated | no_evidence | untestable
 // mustn't decide the verdict then, so one that's above it by only this fraction counts as equal.
 const rounding_allowance = 1e-9
 
+// Whether the test rejects what it assumes, which is independence or else a shared odds ratio.
+pub fn is_significant(test: Test, options: Options) -> Bool {
+  test.p_value <= options.significance * (1.0 + rounding_allowance)
+}
+
+// The verdict of a test of association.
 pub fn verdict(test: Test?, options: Options) -> Verdict {
-  p_value = test?.p_value else return :untestable
-  limit = options.significance * (1.0 + rounding_allowance)
-  if p_value <= limit { :associated } else { :no_evidence }
+  found = test else return :untestable
+  if is_significant(found, options) { :associated } else { :no_evidence }
 }
 
 // Tests a table in which every row and column has a record.
