@@ -67,16 +67,14 @@ fn effect_of<Row: Key + Copy, Column: Key + Copy>(
   }
 }
 
-// A pooled odds ratio is a ratio of rounded sums, so one that's this close to 1 has no direction.
-const rounding_allowance = 1e-9
-
+// A pooled odds ratio is a ratio of rounded sums, so one that's very close to 1 has no direction.
 fn points_against(ratio: OddsRatio, whole: Counts) -> Bool {
   claim if whole.has_shape(2, 2) { result == is_across_one(ratio.estimate, whole) }
 
   proof lean_is_effect(whole)
   overall = reversal.direction(Comparison { row: 0, other_row: 1, column: 0 }, whole)
-  (overall > 0 and ratio.estimate < 1.0 - rounding_allowance)
-    or (overall < 0 and ratio.estimate > 1.0 + rounding_allowance)
+  (overall > 0 and rounding.is_clearly_below(ratio.estimate, 1.0))
+    or (overall < 0 and rounding.is_clearly_above(ratio.estimate, 1.0))
 }
 
 // Says why the test within strata doesn't confirm the whole table's verdict, if it doesn't.

@@ -4,6 +4,7 @@ import ./budget { OverBudget }
 import ./chi_square
 import ./counts { Counts }
 import ./fisher
+import ./rounding
 
 pub type Significance = F64 where 0.0 < it < 1.0
 
@@ -28,13 +29,10 @@ pub data Test { method: Method, p_value: F64, statistic: F64, degrees_of_freedom
 // records to tell. `untestable` means that there weren't two rows and two columns to compare.
 pub type Verdict = associated | no_evidence | untestable
 
-// An exact p-value is a fraction that can equal the significance level, as 1/20 does. Rounding
-// mustn't decide the verdict then, so one that's above it by only this fraction counts as equal.
-const rounding_allowance = 1e-9
-
 // Whether the test rejects what it assumes, which is independence or else a shared odds ratio.
 pub fn is_significant(test: Test, options: Options) -> Bool {
-  test.p_value <= options.significance * (1.0 + rounding_allowance)
+  // An exact p-value is a fraction that can equal the significance level, as 1/20 does.
+  rounding.is_at_most(test.p_value, options.significance)
 }
 
 // The verdict of a test of association.

@@ -2,6 +2,7 @@
 // column to have at least one record.
 
 import ./counts { Counts }
+import ./rounding { is_clearly_below }
 
 // A cell's part of the statistic.
 pub fn contribution(counts: Counts, row: Size, column: Size) -> F64 {
@@ -27,9 +28,6 @@ pub fn residual(counts: Counts, row: Size, column: Size) -> F64 {
   outside_column = F64(counts.total - counts.column_totals[column]) / F64(counts.total)
   excess / (counts.expected(row, column) * outside_row * outside_column).sqrt()
 }
-
-// Contributions are rounded, so amounts that differ by less than this fraction count as equal.
-const rounding_allowance = 1e-9
 
 pub fn most_responsible(counts: Counts) -> List<(Size, Size)> {
   largest_half(counts.height(), counts.width(), (row, column) => contribution(counts, row, column))
@@ -59,8 +57,6 @@ pub fn largest_half(
 
   chosen
 }
-
-fn is_clearly_below(amount: F64, other: F64) -> Bool { amount < other * (1.0 - rounding_allowance) }
 
 // The chance that a chi-square variable is at least `value`.
 pub fn upper_tail(value: F64, degrees_of_freedom: Size) -> F64 {

@@ -2,6 +2,7 @@
 
 import ./association { Test, chi_square_test }
 import ./counts { Counts }
+import ./rounding { is_clearly_above, is_clearly_below }
 
 // Runs Breslow and Day's test with Tarone's correction, on informative tables whose pooled odds
 // ratio is `ratio`. It has no exact form here, so it's marked as rough if any fitted count is
@@ -12,19 +13,16 @@ pub fn test_ratios(tables: [Counts], ratio: F64, min_expected: Size) -> Test? {
 
   if tables.size < 2 { return none }
   test = chi_square_test(statistic(tables, ratio), tables.size - 1)
-  limit = F64(min_expected) * (1.0 - rounding_allowance)
-  is_rough = are_too_many(tables) or tables.any(counts => Fit.of(counts, ratio).smallest < limit)
+  is_rough = are_too_many(tables)
+    or tables.any(counts => is_clearly_below(Fit.of(counts, ratio).smallest, F64(min_expected)))
   if is_rough { Test { ..test, method: :rough_chi_square } } else { test }
 }
-
-// Strata can be just at either limit, and rounding mustn't make the test rough then.
-const rounding_allowance = 1e-9
 
 // A stratum of n records adds about 1/n too much to the statistic, even if its counts are large.
 // Over many strata that outgrows the statistic's own spread, which only goes as √df.
 fn are_too_many(tables: [Counts]) -> Bool {
   bias = tables.sum(counts => 1.0 / F64(counts.total))
-  bias > F64(tables.size - 1).sqrt() / 4.0 * (1.0 + rounding_allowance)
+  is_clearly_above(bias, F64(tables.size - 1).sqrt() / 4.0)
 }
 
 fn statistic(tables: [Counts], ratio: F64) -> F64 {
