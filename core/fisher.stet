@@ -9,10 +9,7 @@
 import ./budget { Budget, OverBudget }
 import ./counts { Counts }
 import ./hypergeometric { Draw }
-
-// Outcomes whose chances differ by less than this fraction are tied, as they are in R. Otherwise
-// rounding would decide whether an equally likely outcome counts toward the p-value.
-pub const tie_tolerance = 1e-7
+import ./outcomes { tie_tolerance }
 
 // Paths whose chances differ by less than this fraction are followed as one. It's far below
 // tie_tolerance, since the difference can add up from layer to layer.

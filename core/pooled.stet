@@ -3,9 +3,10 @@
 import ./association { Options, Test, chi_square_test }
 import ./budget { Budget, OverBudget }
 import ./counts { Counts }
-import ./fisher { tie_tolerance }
+import ./fisher
 import ./hypergeometric { Draw }
 import ./mantel_haenszel { Statistic, statistic }
+import ./outcomes { sum_no_likelier }
 import ./small_counts { has_room_to_vary, together_expect }
 import ./summed
 
@@ -102,10 +103,7 @@ fn exact_two_by_two(tables: [Counts], steps: Size) -> F64 fails OverBudget {
     observed += counts.cells[0][0] - draw.fewest()
   }
 
-  limit = chances[observed] * (1.0 + tie_tolerance)
-
-  // Rounding can take the sum just past 1.
-  min(chances.filter(chance => chance <= limit).sum(), 1.0)
+  sum_no_likelier(chances, chances[observed])
 }
 
 // Strata are independent of each other.

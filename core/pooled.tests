@@ -1,5 +1,4 @@
 import random
-import ./fisher
 import ./helpers { Few, agree, berkeley, choose, corner_of, counts_of, drawn_strata }
 
 fn tested(layers: [Counts], options: Options = Options {}) -> Test {

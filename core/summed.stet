@@ -3,8 +3,8 @@
 
 import ./budget { Budget, OverBudget }
 import ./counts { Counts }
-import ./fisher { tie_tolerance }
 import ./hypergeometric { Draw }
+import ./outcomes { sum_no_likelier }
 
 // The extra steps that it costs to store a table, so that the budget limits memory as well as time.
 const storage_steps = 4
@@ -63,10 +63,7 @@ pub fn p_value(tables: [Counts], steps: Size) -> F64 fails OverBudget {
   }
 
   observed = chances.get(packing.sum_of(tables)) else panic("each table has its own margins")
-  limit = observed * (1.0 + tie_tolerance)
-
-  // Rounding can take the sum just past 1.
-  min(chances.values().filter(chance => chance <= limit).sum(), 1.0)
+  sum_no_likelier(chances.values(), observed)
 }
 
 // Returns the chances of the sum of two independent tables.
