@@ -16,6 +16,7 @@ import ./core/odds
 import ./core/pooled
 import ./core/reversal { Comparison }
 import ./core/rounding
+import ./core/strata_order
 import ./core/tabulate { Tabulation, has_no_repeats, tabulate }
 
 // These stay out of report.stet, since `stet doc` only shows what they stand for if they're here.

@@ -12,7 +12,7 @@ fn pool<Row: Key + Copy, Column: Key + Copy, Stratum: Key>(
 ) -> Pooled<Row, Column>? {
   Tabulation { whole, layers, .. } = counted
   if whole.height() * whole.width() > max_pooled_cells { return none }
-  tables = pooled.tables_to_pool(layers)
+  tables = strata_order.tables_to_pool(layers)
   if tables.is_empty() { return none }
 
   // A single stratum is the whole table, and a second test of it could give another verdict.

@@ -23,7 +23,8 @@ pub spec fn Report.heeds_small_counts(self, options: Options) -> Bool {
 // The same goes for the test within strata, which is made just if the table has up to 400 cells and
 // some stratum has two rows and two columns. With only one stratum, it's the whole table's test.
 pub spec fn Report.pooled_heeds_small_counts(self, options: Options) -> Bool {
-  is_testable = @rows.size * @columns.size <= 400 and not pooled.informative(@tables()).is_empty()
+  is_testable =
+    @rows.size * @columns.size <= 400 and not strata_order.informative(@tables()).is_empty()
   across = @pooled else return not is_testable and not @warnings.has(:pooled_over_budget)
 
   is_testable
@@ -107,7 +108,7 @@ spec fn is_ratio_of(ratio: OddsRatio?, tables: [Counts], significance: F64) -> B
 pub spec fn Report.tables(self) -> [Counts] { @strata.map(layer => layer.counts) }
 
 // The informative strata, each once, in the order that they're added up in.
-spec fn Report.pooled_tables(self) -> [Counts] { pooled.tables_to_pool(@tables()) }
+spec fn Report.pooled_tables(self) -> [Counts] { strata_order.tables_to_pool(@tables()) }
 
 pub spec fn Report.strata_add_up(self) -> Bool {
   @counts.has_shape(@rows.size, @columns.size)

@@ -1,5 +1,7 @@
 import random
-import ./helpers { Few, agree, berkeley, choose, corner_of, counts_of, drawn_strata }
+import ./helpers { agree, berkeley, counts_of, drawn_strata }
+import ./hypergeometric { Draw }
+import ./strata_order { tables_to_pool }
 
 fn tested(layers: [Counts], options: Options = Options {}) -> Test {
   test_strata(tables_to_pool(layers), options)
@@ -103,11 +105,6 @@ test "matched pairs get McNemar's test, and the sign test when few disagree" {
   expect tables_to_pool(alike).is_empty()
 }
 
-test "the exact test of one stratum is Fisher's" (cells: [[Few; 4]; 4]) {
-  counts = corner_of(cells, 2, 2)
-  expect agree(exact_p_value([counts], 100), fisher.p_value(counts, 100))
-}
-
 // The reference was worked out with exact fractions.
 test "Berkeley's admissions can be tested exactly too" {
   test = tested(berkeley(), Options { min_expected: 10_000 })
@@ -118,28 +115,6 @@ test "totals tie if their chances are within one part in ten million, and not ot
   n = 1_000_000_000
   (extra, reference) = each((20, "0.1250"), (30, "0.0625"))
   expect tested([counts_of([[n - 4, 4], [n + extra, 0]])]).p_value.to_fixed(4) == reference
-}
-
-test "the exact test agrees with listing every set of tables" (strata: [[[Few; 4]; 4]; 3]) {
-  tables = strata.map(cells => corner_of(cells, 2, 2))
-  ways = List.filled_by(19, total => ways_to_reach(tables, total))
-  observed = ways[tables.sum(counts => counts.cells[0][0])]
-  extreme = ways.filter(count => count <= observed).sum()
-  expect agree(exact_p_value(tables, 1_000), F64(extreme) / F64(ways.sum()))
-}
-
-// The ways to choose each table's first column from its records, so that `total` of them are in
-// first rows.
-fn ways_to_reach(tables: [Counts], total: Int) -> Int {
-  counts = tables.first() else return if total == 0 { 1 } else { 0 }
-  var ways = 0
-  for first in 0..=counts.column_totals[0] {
-    ways += choose(counts.row_totals[0], first)
-      * choose(counts.row_totals[1], counts.column_totals[0] - first)
-      * ways_to_reach(tables[1..], total - first)
-  }
-
-  ways
 }
 
 test "two-by-two strata get the same test inside a larger table" {

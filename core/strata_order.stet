@@ -1,0 +1,79 @@
+// Picks the strata that are worth pooling, and puts them in order.
+
+import ./counts { Counts }
+
+// Returns the informative strata, in an order that only their counts decide. An exact test's steps
+// and the rounding of every sum depend on that order, so the strata's names mustn't set it.
+pub fn tables_to_pool(layers: [Counts]) -> List<Counts> {
+  claim is_permutation(result, informative(layers))
+  claim result.sorted(goes_before)
+
+  var tables = layers.filter(layer => is_informative(layer))
+  proof can_be_sorted(tables)
+  tables.sort_with(goes_before)
+  tables
+}
+
+// A single row or column leaves only one possible table, which says nothing.
+fn is_informative(layer: Counts) -> Bool {
+  claim result == (has_two(layer.row_totals) and has_two(layer.column_totals))
+
+  layer.row_totals.count(total => total > 0) > 1
+    and layer.column_totals.count(total => total > 0) > 1
+}
+
+// The largest go first, since adding their many outcomes to a sum of others takes more steps.
+fn goes_before(first: Counts, second: Counts) -> Bool {
+  first.total > second.total or (first.total == second.total and first.cells < second.cells)
+}
+
+// The strata that have records in at least two rows and two columns.
+pub spec fn informative(layers: [Counts]) -> [Counts] {
+  layers.filter(layer => has_two(layer.row_totals) and has_two(layer.column_totals))
+}
+
+spec fn has_two(totals: [Size]) -> Bool { totals.count(total => total > 0) >= 2 }
+
+// Renaming the strata only reorders them, and that leaves the very same tables to pool.
+pub proof fn order_is_ignored(layers: [Counts], reordered: [Counts]) {
+  require is_permutation(layers, reordered)
+  claim identical(tables_to_pool(layers), tables_to_pool(reordered))
+
+  spec theirs = tables_to_pool(reordered)
+  prove every counts in theirs { counts.row_totals.size > 0 }
+  prove every at in 1..theirs.size {
+    goes_before(theirs[at - 1], theirs[at]) or identical(theirs[at - 1], theirs[at])
+  } by {
+    only_equals_tie(theirs[at - 1], theirs[at])
+  }
+
+  // Both lists are sorted and have the same tables, and without ties there's only one such list.
+  permutation_sorted(tables_to_pool(layers), theirs, goes_before)
+}
+
+proof fn only_equals_tie(first: Counts, second: Counts) {
+  require first.row_totals.size > 0
+  claim goes_before(first, second) or goes_before(second, first) or identical(first, second)
+}
+
+proof fn ranks_any_third(a: Counts, b: Counts, c: Counts) {
+  claim if goes_before(a, c) { goes_before(a, b) or goes_before(b, c) }
+}
+
+proof fn can_be_sorted(tables: [Counts]) {
+  claim is_strict_weak_order(tables, goes_before)
+
+  prove every a in tables {
+    every b in tables { not (goes_before(a, b) and goes_before(b, a)) }
+  }
+
+  prove every a in tables {
+    every b in tables {
+      every c in tables {
+        not goes_before(a, c) or goes_before(a, b) or goes_before(b, c)
+      }
+    }
+  } by {
+    ranks_any_third(a, b, c)
+  }
+}
