@@ -31,9 +31,9 @@ fn cell_at<Row: Key + Copy, Column: Key + Copy>(
 fn responsible_within_strata<Row: Key + Copy, Column: Key + Copy, Stratum: Key>(
   counted: Tabulation<Row, Column, Stratum>,
 ) -> List<Cell<Row, Column>> {
-  Tabulation { rows, columns, whole, layers, .. } = counted
+  Tabulation { rows, columns, whole, tables, .. } = counted
   departures =
-    List.filled_by(rows.size, r => List.filled_by(columns.size, c => Departure.of(layers, r, c)))
+    List.filled_by(rows.size, r => List.filled_by(columns.size, c => Departure.of(tables, r, c)))
   responsible =
     chi_square.largest_half(rows.size, columns.size, (r, c) => departures[r][c].contribution())
   responsible.map(((r, c)) => Cell {

@@ -69,7 +69,7 @@ pub fn analyze<Record: Any, Row: Key + Copy + Shown, Column: Key + Copy + Shown>
       // Every record was skipped, so every count is 0.
       prove every record in records { row(record) is none or column(record) is none }
     } else {
-      prove counted.whole.count_at(r, c) == counted.layers[0].count_at(r, c)
+      prove counted.whole.count_at(r, c) == counted.tables[0].count_at(r, c)
     }
   }
 
@@ -140,7 +140,7 @@ pub fn analyze_by_stratum<Record: Any, Row: Key + Copy + Shown, Column: Key + Co
   var report = report_on_whole(counted, records.size, options)
   report.pooled = pool(counted, report.test, options)
   report.warnings = warnings_with_strata(counted, report.test, report.pooled, options)
-  report.strata = layers_of(counted.strata, take counted.layers, options)
+  report.strata = layers_of(counted.strata, take counted.tables, options)
   proof textbook_is_paradox(report.counts, report.tables())
   report
 }
@@ -190,17 +190,13 @@ fn layers_of<Stratum: Key + Copy>(
 
   spread = odds.normal_spread(options.significance)
   var layers = List<Layer<Stratum>>()
-  for at, layer in take tables {
-    layers.push(Layer {
-      stratum: strata[at],
-      odds_ratio: odds_ratio_of(layer, spread),
-      counts: layer,
-    })
+  for at, counts in take tables {
+    layers.push(Layer { stratum: strata[at], odds_ratio: odds_ratio_of(counts, spread), counts })
   }
 
   layers
 }
 
-fn odds_ratio_of(layer: Counts, spread: F64) -> OddsRatio? {
-  if layer.is_two_by_two() { odds.odds_ratio([layer], spread) } else { none }
+fn odds_ratio_of(counts: Counts, spread: F64) -> OddsRatio? {
+  if counts.is_two_by_two() { odds.odds_ratio([counts], spread) } else { none }
 }

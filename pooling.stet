@@ -10,19 +10,19 @@ fn pool<Row: Key + Copy, Column: Key + Copy, Stratum: Key>(
   whole_test: Test?,
   options: Options,
 ) -> Pooled<Row, Column>? {
-  Tabulation { whole, layers, .. } = counted
+  Tabulation { whole, tables, .. } = counted
   if whole.height() * whole.width() > max_pooled_cells { return none }
-  tables = strata_order.tables_to_pool(layers)
-  if tables.is_empty() { return none }
+  informative = strata_order.informative_in_order(tables)
+  if informative.is_empty() { return none }
 
   // A single stratum is the whole table, and a second test of it could give another verdict.
-  test = if layers.size == 1 { try whole_test } else { pooled.test_strata(tables, options) }
+  test = if tables.size == 1 { try whole_test } else { pooled.test_strata(informative, options) }
   spread = odds.normal_spread(options.significance)
-  odds_ratio = if whole.is_two_by_two() { odds.odds_ratio(tables, spread) } else { none }
+  odds_ratio = if whole.is_two_by_two() { odds.odds_ratio(informative, spread) } else { none }
   Pooled {
     odds_ratio,
     homogeneity: if odds_ratio is some(ratio) {
-      homogeneity.test_ratios(tables, ratio.estimate, options.min_expected)
+      homogeneity.test_ratios(informative, ratio.estimate, options.min_expected)
     } else {
       none
     },

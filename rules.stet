@@ -24,14 +24,14 @@ pub spec fn Report.heeds_small_counts(self, options: Options) -> Bool {
 // some stratum has two rows and two columns. With only one stratum, it's the whole table's test.
 pub spec fn Report.pooled_heeds_small_counts(self, options: Options) -> Bool {
   is_testable =
-    @rows.size * @columns.size <= 400 and not strata_order.informative(@tables()).is_empty()
+    @rows.size * @columns.size <= 400 and not strata_order.informative_among(@tables()).is_empty()
   across = @pooled else return not is_testable and not @warnings.has(:pooled_over_budget)
 
   is_testable
     and (if @strata.size == 1 {
       identical(@test, some(across.test))
     } else {
-      pooled.suits_strata(across.test, @pooled_tables(), options)
+      pooled.suits_strata(across.test, @informative_tables(), options)
     })
     and (across.test.method == :rough_chi_square) == @warnings.has(:pooled_over_budget)
 }
@@ -40,7 +40,12 @@ pub spec fn Report.pooled_heeds_small_counts(self, options: Options) -> Bool {
 // table has that test.
 pub spec fn Report.has_its_homogeneity_test(self, min_expected: Size) -> Bool {
   if @pooled?.odds_ratio is some(ratio) {
-    homogeneity.is_test_of(@pooled?.homogeneity, @pooled_tables(), ratio.estimate, min_expected)
+    homogeneity.is_test_of(
+      @pooled?.homogeneity,
+      @informative_tables(),
+      ratio.estimate,
+      min_expected,
+    )
   } else {
     @pooled?.homogeneity is none
   }
@@ -93,7 +98,7 @@ pub spec fn Report.has_its_odds_ratios(self, significance: F64) -> Bool {
   is_ratio_of(@odds_ratio, [@counts], significance)
     and (every layer in @strata { is_ratio_of(layer.odds_ratio, [layer.counts], significance) })
     and if @pooled is some(across) {
-      is_ratio_of(across.odds_ratio, @pooled_tables(), significance)
+      is_ratio_of(across.odds_ratio, @informative_tables(), significance)
     }
 }
 
@@ -105,22 +110,24 @@ spec fn is_ratio_of(ratio: OddsRatio?, tables: [Counts], significance: F64) -> B
   }
 }
 
+// Every stratum's table, informative or not.
 pub spec fn Report.tables(self) -> [Counts] { @strata.map(layer => layer.counts) }
 
 // The informative strata, each once, in the order that they're added up in.
-spec fn Report.pooled_tables(self) -> [Counts] { strata_order.tables_to_pool(@tables()) }
+spec fn Report.informative_tables(self) -> [Counts] { strata_order.informative_in_order(@tables()) }
 
 pub spec fn Report.strata_add_up(self) -> Bool {
   @counts.has_shape(@rows.size, @columns.size)
-    and (every layer in @tables() { layer.has_shape(@rows.size, @columns.size) })
+    and (every counts in @tables() { counts.has_shape(@rows.size, @columns.size) })
     and every r in 0..@rows.size {
       every c in 0..@columns.size {
-        @counts.count_at(r, c) == @tables().sum(layer => layer.count_at(r, c))
+        @counts.count_at(r, c) == @tables().sum(counts => counts.count_at(r, c))
       }
     }
 }
 
 // Every paradox has a warning that names its rows and column, and every such warning is of one.
+// `layers` are the strata's tables, and keep that label since it's public.
 pub spec fn flags_the_reversals<Row: Key, Column: Key>(
   warnings: [Warning<Row, Column>],
   rows: [Row],
@@ -149,25 +156,25 @@ pub spec fn flags_the_reversals<Row: Key, Column: Key>(
 // them: every stratum's odds ratio is on the other side of 1 from the whole table's.
 pub spec fn Report.is_textbook_paradox(self) -> Bool { all_lean_against(@counts, @tables()) }
 
-spec fn all_lean_against(whole: Counts, layers: [Counts]) -> Bool {
+spec fn all_lean_against(whole: Counts, tables: [Counts]) -> Bool {
   whole.has_shape(2, 2)
-    and layers.size > 0
-    and every layer in layers { layer.has_shape(2, 2) and lean(layer) * lean(whole) < 0 }
+    and tables.size > 0
+    and every counts in tables { counts.has_shape(2, 2) and lean(counts) * lean(whole) < 0 }
 }
 
-proof fn textbook_is_paradox(whole: Counts, layers: [Counts]) {
+proof fn textbook_is_paradox(whole: Counts, tables: [Counts]) {
   spec first = Comparison { row: 0, other_row: 1, column: 0 }
-  claim if all_lean_against(whole, layers) {
-    reversal.is_listed(first, whole) and reversal.is_paradox(first, whole, layers)
+  claim if all_lean_against(whole, tables) {
+    reversal.is_listed(first, whole) and reversal.is_paradox(first, whole, tables)
   }
 
-  if all_lean_against(whole, layers) {
+  if all_lean_against(whole, tables) {
     lean_is_effect(whole)
 
     // In each stratum too, the first comparison's effect is the odds ratio's direction.
-    prove every layer in layers { lean(layer) == reversal.effect(first, layer) }
+    prove every counts in tables { lean(counts) == reversal.effect(first, counts) }
 
-    prove lean(layers[0]) * lean(whole) < 0
+    prove lean(tables[0]) * lean(whole) < 0
   }
 }
 

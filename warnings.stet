@@ -35,15 +35,15 @@ fn reversal_warnings<Row: Key + Copy, Column: Key + Copy, Stratum: Key>(
   counted: Tabulation<Row, Column, Stratum>,
   across: Pooled<Row, Column>?,
 ) -> List<Warning<Row, Column>> {
-  claim flags_the_reversals(result, counted.rows, counted.columns, counted.whole, counted.layers)
+  claim flags_the_reversals(result, counted.rows, counted.columns, counted.whole, counted.tables)
   claim if counted.whole.has_shape(2, 2) or across?.odds_ratio is none {
     flags_the_balance(result, across, counted.whole)
   }
 
   claim every warning in result { warning is :reversed(_) | :reversed_on_balance }
 
-  Tabulation { rows, columns, whole, layers, .. } = counted
-  var warnings = reversal.reversals(whole, layers)
+  Tabulation { rows, columns, whole, tables, .. } = counted
+  var warnings = reversal.reversals(whole, tables)
     .map(found => Warning<Row, Column>.reversed(effect_of(found, rows, columns, whole)))
   prove warnings.is_empty() or warnings[0] is :reversed(_)
   if warnings.is_empty() and across?.odds_ratio is some(ratio) and points_against(ratio, whole) {

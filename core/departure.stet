@@ -7,9 +7,9 @@ import ./fraction { Fraction, Total }
 pub data Departure { expected: F64, excess: F64, variance: F64 }
 
 // The expected counts are added exactly, so excesses that cancel give exactly 0.
-pub fn Departure.of(layers: [Counts], row: Size, column: Size) -> Departure {
+pub fn Departure.of(tables: [Counts], row: Size, column: Size) -> Departure {
   var observed: Size = 0, expectations = List<Fraction>(), variance = 0.0
-  for counts in layers {
+  for counts in tables {
     (in_row, in_column) = (counts.row_totals[row], counts.column_totals[column])
     if in_row == 0 or in_column == 0 { continue }
     observed += counts.cells[row][column]

@@ -1,24 +1,24 @@
 import ./helpers { agree, counts_of }
 
 test "a cell's expected count, excess and variance are added up across the strata" {
-  layers = [counts_of([[18, 2], [60, 40], [35, 15]]), counts_of([[40, 60], [2, 18], [15, 35]])]
-  cell = Departure.of(layers, 0, 0)
+  tables = [counts_of([[18, 2], [60, 40], [35, 15]]), counts_of([[40, 60], [2, 18], [15, 35]])]
+  cell = Departure.of(tables, 0, 0)
   expect cell.expected.to_fixed(4) == "46.8235" and cell.excess.to_fixed(4) == "11.1765"
   expect cell.residual().to_fixed(4) == "3.0777" and cell.contribution().to_fixed(4) == "2.6678"
-  expect Departure.of(layers, 0, 1).residual().to_fixed(4) == "-3.0777"
+  expect Departure.of(tables, 0, 1).residual().to_fixed(4) == "-3.0777"
 }
 
 test "a stratum that can't be tested adds only to the expected count" {
-  layers = [counts_of([[3, 1], [1, 3]]), counts_of([[1, 0], [0, 0]]), counts_of([[5, 2], [0, 0]])]
-  cell = Departure.of(layers, 0, 0)
+  tables = [counts_of([[3, 1], [1, 3]]), counts_of([[1, 0], [0, 0]]), counts_of([[5, 2], [0, 0]])]
+  cell = Departure.of(tables, 0, 0)
   expect cell.expected == 8.0 and cell.excess == 1.0 and agree(cell.variance, 4.0 / 7.0)
 }
 
 test "excesses that cancel leave nothing, where floats would leave a little" {
   tenth = counts_of([[1, 0], [8, 1]])
-  layers = [tenth, tenth, tenth, counts_of([[0, 1], [3, 6]])]
-  expect layers.sum(counts => counts.excess(0, 0)) != 0.0
-  expect Departure.of(layers, each(0, 1), each(0, 1)).excess == 0.0
+  tables = [tenth, tenth, tenth, counts_of([[0, 1], [3, 6]])]
+  expect tables.sum(counts => counts.excess(0, 0)) != 0.0
+  expect Departure.of(tables, each(0, 1), each(0, 1)).excess == 0.0
 }
 
 test "a cell whose row and column never share a stratum contributes nothing" {

@@ -3,7 +3,7 @@
 //
 // A table is filled in one cell at a time, down each column. The rest of it depends only on what's
 // left of each row's total, so partial tables that leave the same amounts share a node, and each
-// whole table is a path through the layers of nodes. The last row and column need no layers, since
+// whole table is a path through the stages of nodes. The last row and column need no stages, since
 // they take whatever is left.
 
 import ./budget { Budget, OverBudget }
@@ -12,10 +12,10 @@ import ./hypergeometric { Draw }
 import ./outcomes { tie_tolerance }
 
 // Paths whose chances differ by less than this fraction are followed as one. It's far below
-// tie_tolerance, since the difference can add up from layer to layer.
+// tie_tolerance, since the difference can add up from stage to stage.
 const merge_tolerance = 1e-11
 
-// One value for a cell, and the node of the next layer that it leads to.
+// One value for a cell, and the node of the next stage that it leads to.
 data Edge { ln_chance: F64, target: Size }
 
 fn Edge.new(draw: Draw, count: Size, target: Size) -> Edge {
@@ -23,7 +23,7 @@ fn Edge.new(draw: Draw, count: Size, target: Size) -> Edge {
 }
 
 // The edges of node n are edges[starts[n]..starts[n + 1]].
-data Layer { starts: List<Size>, edges: List<Edge> }
+data Stage { starts: List<Size>, edges: List<Edge> }
 
 // The logarithms of the chances of the least and most likely ways to finish a table from a node.
 data Outlook { lowest: F64, highest: F64 }
@@ -51,8 +51,8 @@ pub fn p_value(counts: Counts, steps: Size) -> F64 fails OverBudget {
   }
 
   var budget = Budget { steps }
-  layers = network(rows, columns, edit budget)
-  chance = chance_at_most(layers, ln_chance(counts) + tie_tolerance, edit budget)
+  stages = network(rows, columns, edit budget)
+  chance = chance_at_most(stages, ln_chance(counts) + tie_tolerance, edit budget)
   min(chance, 1.0)  // Rounding can take the sum just past 1.
 }
 
@@ -71,68 +71,69 @@ fn ln_chance(counts: Counts) -> F64 {
   sum
 }
 
-fn network(rows: [Size], columns: [Size], edit budget: Budget) -> List<Layer> fails OverBudget {
+fn network(rows: [Size], columns: [Size], edit budget: Budget) -> List<Stage> fails OverBudget {
   claim Edge.new.calls.size + budget.steps <= old budget.steps
 
-  var layers = List<Layer>(), nodes: List<List<Size>> = [copy rows], later = columns.sum()
+  var stages = List<Stage>(), nodes: List<List<Size>> = [copy rows], later = columns.sum()
   for column in 0..columns.size - 1 {
     later -= columns[column]
     for row in 0..rows.size - 1 {
-      cell = Cell { row, later, is_in_final_pass: column == columns.size - 2 }
-      layers.push(expand(edit nodes, cell, edit budget))
+      cursor = Cursor { row, later, is_in_final_pass: column == columns.size - 2 }
+      stages.push(expand(edit nodes, cursor, edit budget))
     }
   }
 
-  layers
+  stages
 }
 
-// The cell that a layer fills in. `later` is the total of the columns after its own, and the final
+// The cell that a stage fills in. `later` is the total of the columns after its own, and the final
 // pass is the one down the last column but one.
-data Cell { row: Size, later: Size, is_in_final_pass: Bool }
+data Cursor { row: Size, later: Size, is_in_final_pass: Bool }
 
 // Returns the edges that leave `nodes`, and replaces those with the nodes that the edges reach.
-fn expand(edit nodes: List<List<Size>>, cell: Cell, edit budget: Budget) -> Layer fails OverBudget {
+fn expand(edit nodes: List<List<Size>>, cursor: Cursor, edit budget: Budget) -> Stage
+    fails OverBudget {
   claim Edge.new.calls.size + budget.steps <= old budget.steps
 
-  var layer = Layer { starts: [0], edges: [] }
+  var stage = Stage { starts: [0], edges: [] }
   var targets = Map<List<Size>, Size>(), next = List<Size>()
   for node in nodes {
     draw = Draw {
-      marked: node[cell.row],
-      unmarked: node[cell.row + 1..].sum(),
-      drawn: node.sum() - cell.later,
+      marked: node[cursor.row],
+      unmarked: node[cursor.row + 1..].sum(),
+      drawn: node.sum() - cursor.later,
     }
 
-    // Each edge of the last layer finishes a table, so it needs no node to be worked out.
-    is_last = cell.is_in_final_pass and cell.row == node.size - 2
+    // Each edge of the last stage finishes a table, so it needs no node to be worked out.
+    is_last = cursor.is_in_final_pass and cursor.row == node.size - 2
     budget.spend(i128(draw.most() - draw.fewest() + 1) * if is_last { 1 } else { node.size })
     for count in draw.fewest()..=draw.most() {
       next.clear()
       if not is_last {
         next.extend(node)
-        fill_in(edit next, cell, count, draw.drawn - count)
+        fill_in(edit next, cursor, count, draw.drawn - count)
       }
 
       target = targets.get_or_insert(next, targets.size)
-      layer.edges.push(Edge.new(draw, count, target))
+      stage.edges.push(Edge.new(draw, count, target))
     }
 
-    layer.starts.push(layer.edges.size)
+    stage.starts.push(stage.edges.size)
   }
 
   nodes = targets.keys()
-  layer
+  stage
 }
 
-// Takes `count` from the cell's row, which leaves `rest` of its column for the rows below. The
+// Takes `count` from the cursor's row, which leaves `rest` of its column for the rows below. The
 // amounts are then put in a standard form, so that more partial tables share a node.
-fn fill_in(edit left_in_rows: [Size], cell: Cell, count: Size, rest: Size) {
-  row = cell.row
+fn fill_in(edit left_in_rows: [Size], cursor: Cursor, count: Size, rest: Size) {
+  row = cursor.row
   left_in_rows[row] -= count
   if row == left_in_rows.size - 2 {
     left_in_rows[row + 1] -= rest
     left_in_rows.sort()
-  } else if cell.is_in_final_pass and row > 0 {
+  } else if cursor.is_in_final_pass and row > 0 {
     // These rows have no choices left, so only their sum matters.
     left_in_rows[row] += replace(edit left_in_rows[row - 1], 0)
   } else {
@@ -140,16 +141,16 @@ fn fill_in(edit left_in_rows: [Size], cell: Cell, count: Size, rest: Size) {
   }
 }
 
-fn Layer.edges_of(self, node: Size) -> [Edge] { @edges[@starts[node]..@starts[node + 1]] }
+fn Stage.edges_of(self, node: Size) -> [Edge] { @edges[@starts[node]..@starts[node + 1]] }
 
-// Returns, for each layer, the outlook from each node that its edges reach.
-fn outlooks_after(layers: [Layer]) -> List<List<Outlook>> {
-  var outlooks = List.filled(layers.size, List<Outlook>())
-  outlooks[layers.size - 1].push(Outlook { lowest: 0.0, highest: 0.0 })
-  for at in reverse 1..layers.size {
-    for node in 0..layers[at].starts.size - 1 {
+// Returns, for each stage, the outlook from each node that its edges reach.
+fn outlooks_after(stages: [Stage]) -> List<List<Outlook>> {
+  var outlooks = List.filled(stages.size, List<Outlook>())
+  outlooks[stages.size - 1].push(Outlook { lowest: 0.0, highest: 0.0 })
+  for at in reverse 1..stages.size {
+    for node in 0..stages[at].starts.size - 1 {
       var lowest = F64.infinity(), highest = -F64.infinity()
-      for edge in layers[at].edges_of(node) {
+      for edge in stages[at].edges_of(node) {
         lowest = min(lowest, edge.ln_chance + outlooks[at][edge.target].lowest)
         highest = max(highest, edge.ln_chance + outlooks[at][edge.target].highest)
       }
@@ -163,17 +164,17 @@ fn outlooks_after(layers: [Layer]) -> List<List<Outlook>> {
 
 // Adds up the chances of the tables whose chance has a logarithm of at most `limit`. A partial
 // table is only followed while some ways to finish it would count and others wouldn't.
-fn chance_at_most(layers: [Layer], limit: F64, edit budget: Budget) -> F64 fails OverBudget {
+fn chance_at_most(stages: [Stage], limit: F64, edit budget: Budget) -> F64 fails OverBudget {
   claim Paths.along.calls.size + budget.steps <= old budget.steps
 
   var chance = 0.0, arrivals: List<List<Paths>> = [[Paths { ln_chance: 0.0, mass: 1.0 }]]
-  for at, outlooks in outlooks_after(layers) {
+  for at, outlooks in outlooks_after(stages) {
     departures = replace(edit arrivals, List.filled(outlooks.size, List<Paths>()))
     for node, unmerged in take departures {
       if unmerged.is_empty() { continue }
       paths = merged(unmerged)
       mass_before = running_masses(paths)
-      for edge in layers[at].edges_of(node) {
+      for edge in stages[at].edges_of(node) {
         room = limit - edge.ln_chance
         outlook = outlooks[edge.target]
         sure = paths.partition_point(path => path.ln_chance + outlook.highest <= room)

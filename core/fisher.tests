@@ -70,7 +70,7 @@ test "the test gives up on a small network that has too many paths" {
   expect p_value(counts, plenty) succeeds
 }
 
-test "an edge costs a step for each row of the node that it builds, and one in the last layer" {
+test "an edge costs a step for each row of the node that it builds, and one in the last stage" {
   // The three records of the first column go to three rows: 4 ways for the first row, and then
   // 4 + 3 + 2 + 1 for the second.
   var budget = Budget { steps: 100 }

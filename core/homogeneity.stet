@@ -7,31 +7,34 @@ import ./rounding { is_clearly_above, is_clearly_below }
 // Runs Breslow and Day's test with Tarone's correction, on informative tables whose pooled odds
 // ratio is `ratio`. It has no exact form here, so it's marked as rough if any fitted count is
 // small, or the strata are too many for their size.
-pub fn test_ratios(tables: [Counts], ratio: F64, min_expected: Size) -> Test? {
-  require tables.all(counts => counts.is_two_by_two())
-  claim is_test_of(result, tables, ratio, min_expected)
+pub fn test_ratios(informative: [Counts], ratio: F64, min_expected: Size) -> Test? {
+  require informative.all(counts => counts.is_two_by_two())
+  claim is_test_of(result, informative, ratio, min_expected)
 
-  if tables.size < 2 { return none }
-  test = chi_square_test(statistic(tables, ratio), tables.size - 1)
-  is_rough = are_too_many(tables)
-    or tables.any(counts => is_clearly_below(Fit.of(counts, ratio).smallest, F64(min_expected)))
+  if informative.size < 2 { return none }
+  test = chi_square_test(statistic(informative, ratio), informative.size - 1)
+  is_rough = are_too_many(informative) or has_small_fit(informative, ratio, min_expected)
   if is_rough { Test { ..test, method: :rough_chi_square } } else { test }
+}
+
+fn has_small_fit(informative: [Counts], ratio: F64, min_expected: Size) -> Bool {
+  informative.any(counts => is_clearly_below(Fit.of(counts, ratio).smallest, F64(min_expected)))
 }
 
 // A stratum of n records adds about 1/n too much to the statistic, even if its counts are large.
 // Over many strata that outgrows the statistic's own spread, which only goes as √df.
-fn are_too_many(tables: [Counts]) -> Bool {
-  bias = tables.sum(counts => 1.0 / F64(counts.total))
-  is_clearly_above(bias, F64(tables.size - 1).sqrt() / 4.0)
+fn are_too_many(informative: [Counts]) -> Bool {
+  bias = informative.sum(counts => 1.0 / F64(counts.total))
+  is_clearly_above(bias, F64(informative.size - 1).sqrt() / 4.0)
 }
 
-fn statistic(tables: [Counts], ratio: F64) -> F64 {
+fn statistic(informative: [Counts], ratio: F64) -> F64 {
   // Tables with the same ratio fit it perfectly. That's always so if the pooled ratio is 0 or
   // infinite, when there's no variance to divide by.
-  if tables.all(counts => own_ratio(counts) == own_ratio(tables[0])) { return 0.0 }
+  if informative.all(counts => own_ratio(counts) == own_ratio(informative[0])) { return 0.0 }
 
   // This is Σ(d²/v) − (Σd)²/Σv as a sum of squares, so that rounding can't take it below 0.
-  fits = tables.map(counts => Fit.of(counts, ratio))
+  fits = informative.map(counts => Fit.of(counts, ratio))
   drift = fits.sum(fit => fit.excess) / fits.sum(fit => fit.variance)
   fits.sum(fit => (fit.excess - drift * fit.variance).powi(2) / fit.variance)
 }
@@ -87,18 +90,23 @@ fn smaller_fitted(diagonal: (F64, F64), others: (F64, F64), ratio: F64) -> F64 {
 
 // There's a test just if there are two tables. Its p-value is the chi-square one, which is marked
 // as rough just if a fitted count is small, or the strata are too many for their size.
-pub spec fn is_test_of(found: Test?, tables: [Counts], ratio: F64, min_expected: Size) -> Bool {
-  test = found else return tables.size < 2
-  has_small_count = any counts in tables {
+pub spec fn is_test_of(
+  found: Test?,
+  informative: [Counts],
+  ratio: F64,
+  min_expected: Size,
+) -> Bool {
+  test = found else return informative.size < 2
+  has_small_count = any counts in informative {
     Fit.of(counts, ratio).smallest < F64(min_expected) * (1.0 - 1e-9)
   }
 
-  has_too_many = tables.sum(counts => 1.0 / F64(counts.total))
+  has_too_many = informative.sum(counts => 1.0 / F64(counts.total))
     > F64(test.degrees_of_freedom).sqrt() / 4.0 * (1.0 + 1e-9)
 
-  tables.size >= 2
-    and test.degrees_of_freedom == tables.size - 1
-    and identical(test.statistic, statistic(tables, ratio))
+  informative.size >= 2
+    and test.degrees_of_freedom == informative.size - 1
+    and identical(test.statistic, statistic(informative, ratio))
     and test.is_approximate()
     and test.method == if has_small_count or has_too_many { :rough_chi_square } else { :chi_square }
 }

@@ -13,17 +13,17 @@ import ./rank { Block, free_cells }
 pub data Statistic { value: F64, degrees_of_freedom: Size }
 
 // Each table needs records in two rows and two columns.
-pub fn statistic(tables: [Counts]) -> Statistic {
-  require not tables.is_empty()
-  claim if tables[0].has_shape(2, 2) { result.degrees_of_freedom == 1 }
+pub fn statistic(informative: [Counts]) -> Statistic {
+  require not informative.is_empty()
+  claim if informative[0].has_shape(2, 2) { result.degrees_of_freedom == 1 }
 
-  if tables[0].is_two_by_two() { return of_two_by_two(tables) }
-  (height, width) = (tables[0].height(), tables[0].width())
-  sums = sums_by_block(tables, height, width)
+  if informative[0].is_two_by_two() { return of_two_by_two(informative) }
+  (height, width) = (informative[0].height(), informative[0].width())
+  sums = sums_by_block(informative, height, width)
   free = free_cells(sums.map(sum => sum.block), height * width)
 
   // Excesses that cancel give exactly 0, where the regression would leave its rounding errors.
-  has_excess = free.any(cell => Departure.of(tables, cell / width, cell % width).excess != 0.0)
+  has_excess = free.any(cell => Departure.of(informative, cell / width, cell % width).excess != 0.0)
   Statistic {
     value: if has_excess { explained_squares(sums, free) } else { 0.0 },
     degrees_of_freedom: free.size,
@@ -31,11 +31,11 @@ pub fn statistic(tables: [Counts]) -> Statistic {
 }
 
 // With only one block, there's nothing to solve.
-fn of_two_by_two(tables: [Counts]) -> Statistic {
+fn of_two_by_two(informative: [Counts]) -> Statistic {
   claim result.degrees_of_freedom == 1
 
   var excess = 0.0, variance = 0.0
-  for counts in tables {
+  for counts in informative {
     excess += counts.excess(0, 0)
     variance += counts.expected(0, 0) * counts.expected(1, 1) / F64(counts.total - 1)
   }
@@ -46,10 +46,10 @@ fn of_two_by_two(tables: [Counts]) -> Statistic {
 data BlockSum { block: Block, excess: F64, variance: F64 }
 
 // Returns the sums for each block whose rows and columns some table has all of.
-fn sums_by_block(tables: [Counts], height: Size, width: Size) -> List<BlockSum> {
+fn sums_by_block(informative: [Counts], height: Size, width: Size) -> List<BlockSum> {
   cell_count = height * width
   var sums = List<BlockSum?>.filled(cell_count * cell_count, none)
-  for counts in tables {
+  for counts in informative {
     n = F64(counts.total)
     column_pairs = pairs_with_records(counts.column_totals)
     for (upper, lower) in pairs_with_records(counts.row_totals) {

@@ -1,10 +1,10 @@
 import random
 import ./helpers { agree, berkeley, counts_of, drawn_strata }
 import ./hypergeometric { Draw }
-import ./strata_order { tables_to_pool }
+import ./strata_order { informative_in_order }
 
-fn tested(layers: [Counts], options: Options = Options {}) -> Test {
-  test_strata(tables_to_pool(layers), options)
+fn tested(tables: [Counts], options: Options = Options {}) -> Test {
+  test_strata(informative_in_order(tables), options)
 }
 
 // Rabbits that were cured or died, by the delay before penicillin, at five doses (R's manual).
@@ -62,7 +62,7 @@ test "chi-square is never trusted with a total that hardly varies, however the s
   for _ in 0..2_000 {
     tables = List.filled_by(1 + rng.below(4), _ => lopsided_table(edit rng))
     min_expected = 1 + rng.below(8)
-    if tables_to_pool(tables).is_empty() { continue }
+    if informative_in_order(tables).is_empty() { continue }
     if tested(tables, Options { min_expected }).method != :chi_square { continue }
     expect tables.sum(counts => first_cell_variance(counts)) >= F64(min_expected) / 4.0
     trusted += 1
@@ -102,7 +102,7 @@ test "matched pairs get McNemar's test, and the sign test when few disagree" {
   expect many.method == :chi_square and agree(many.statistic, 6.4)
   few = tested(List.filled(8, first) + [second] + alike)
   expect few.method == :exact and agree(few.p_value, 20.0 / 512.0)
-  expect tables_to_pool(alike).is_empty()
+  expect informative_in_order(alike).is_empty()
 }
 
 // The reference was worked out with exact fractions.

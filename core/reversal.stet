@@ -7,44 +7,46 @@ import ./counts { Counts }
 // compared with all the other rows together.
 pub data Comparison { row: Size, other_row: Size?, column: Size }
 
-// Returns each comparison that the layers reverse, leaving out those that only restate another.
-pub fn reversals(whole: Counts, layers: [Counts]) -> List<Comparison> {
-  require layers.all(layer => layer.height() == whole.height() and layer.width() == whole.width())
-  claim every found in result { is_listed(found, whole) and is_paradox(found, whole, layers) }
+// Returns each comparison that the strata reverse, leaving out those that only restate another.
+pub fn reversals(whole: Counts, tables: [Counts]) -> List<Comparison> {
+  require tables.all(
+    counts => counts.height() == whole.height() and counts.width() == whole.width()
+  )
+  claim every found in result { is_listed(found, whole) and is_paradox(found, whole, tables) }
   claim every comparison: Comparison {
-    if is_listed(comparison, whole) and is_paradox(comparison, whole, layers) {
+    if is_listed(comparison, whole) and is_paradox(comparison, whole, tables) {
       result.has(comparison)
     }
   }
 
-  holders = List.filled_by(whole.height(), row => Holders.of(row, whole.width(), layers))
+  holders = List.filled_by(whole.height(), row => Holders.of(row, whole.width(), tables))
   var found = List<Comparison>()
   for column in 0..if whole.width() == 2 { 1 } else { whole.width() } {
     for row in 0..whole.height() {
       invariant every done: Comparison {
         is_done = done.column < column or (done.column == column and done.row < row)
-        if is_listed(done, whole) and is_done and is_paradox(done, whole, layers) {
+        if is_listed(done, whole) and is_done and is_paradox(done, whole, tables) {
           found.has(done)
         }
       }
 
-      found.append(reversals_of(row, column, whole, layers, holders))
+      found.append(reversals_of(row, column, whole, tables, holders))
     }
   }
 
   found
 }
 
-// The positions of the layers that have records in one row, and in each of its cells. A small
+// The positions of the strata that have records in one row, and in each of its cells. A small
 // stratum is in few of these lists, so most comparisons never look at it.
 data Holders { of_row: List<Size>, of_cells: List<List<Size>> }
 
-fn Holders.of(row: Size, width: Size, layers: [Counts]) -> Holders {
-  claim every at, layer in layers { result.lists(at, layer, row) }
+fn Holders.of(row: Size, width: Size, tables: [Counts]) -> Holders {
+  claim every at, counts in tables { result.lists(at, counts, row) }
 
   var holders = Holders { of_row: [], of_cells: List.filled(width, List<Size>()) }
-  for at, layer in layers {
-    if layer.row_totals[row] > 0 { holders.add(at, layer.cells[row]) }
+  for at, counts in tables {
+    if counts.row_totals[row] > 0 { holders.add(at, counts.cells[row]) }
   }
 
   holders
@@ -62,20 +64,20 @@ fn Holders.add(edit self, at: Size, cells: [Size]) {
   }
 }
 
-// The layer at this position is in each list that it belongs in.
-spec fn Holders.lists(self, at: Int, layer: Counts, row: Int) -> Bool {
-  if (layer.row_totals.get(row) else 0) > 0 {
+// The stratum at this position is in each list that it belongs in.
+spec fn Holders.lists(self, at: Int, counts: Counts, row: Int) -> Bool {
+  if (counts.row_totals.get(row) else 0) > 0 {
     (any held in @of_row { held == at }) and every column, of_cell in @of_cells {
-      if layer.count_at(row, column) > 0 {
+      if counts.count_at(row, column) > 0 {
         any held in of_cell { held == at }
       }
     }
   }
 }
 
-spec fn miss_no_layer(holders: [Holders], layers: [Counts]) -> Bool {
+spec fn miss_no_stratum(holders: [Holders], tables: [Counts]) -> Bool {
   every row, of_row in holders {
-    every at, layer in layers { of_row.lists(at, layer, row) }
+    every at, counts in tables { of_row.lists(at, counts, row) }
   }
 }
 
@@ -83,22 +85,22 @@ fn reversals_of(
   row: Size,
   column: Size,
   whole: Counts,
-  layers: [Counts],
+  tables: [Counts],
   holders: [Holders],
 ) -> List<Comparison> {
-  proved require miss_no_layer(holders, layers)
+  proved require miss_no_stratum(holders, tables)
   claim every found in result {
     found.row == row
       and found.column == column
       and has_listed_rows(found, whole)
-      and is_paradox(found, whole, layers)
+      and is_paradox(found, whole, tables)
   }
 
   claim every wanted: Comparison {
     if wanted.row == row
         and wanted.column == column
         and has_listed_rows(wanted, whole)
-        and is_paradox(wanted, whole, layers) {
+        and is_paradox(wanted, whole, tables) {
       result.has(wanted)
     }
   }
@@ -107,47 +109,47 @@ fn reversals_of(
   for other_row in row + 1..whole.height() {
     invariant every done: Size {
       earlier = Comparison { row, other_row: done, column }
-      if row < done < other_row and is_paradox(earlier, whole, layers) { found.has(earlier) }
+      if row < done < other_row and is_paradox(earlier, whole, tables) { found.has(earlier) }
     }
 
     with_one = Comparison { row, other_row, column }
-    if is_reversed(with_one, whole, layers, holders) { found.push(with_one) }
+    if is_reversed(with_one, whole, tables, holders) { found.push(with_one) }
   }
 
   with_rest = Comparison { row, other_row: none, column }
-  if whole.height() > 2 and is_reversed(with_rest, whole, layers, holders) { found.push(with_rest) }
+  if whole.height() > 2 and is_reversed(with_rest, whole, tables, holders) { found.push(with_rest) }
   found
 }
 
 fn is_reversed(
   comparison: Comparison,
   whole: Counts,
-  layers: [Counts],
+  tables: [Counts],
   holders: [Holders],
 ) -> Bool {
-  proved require miss_no_layer(holders, layers)
-  claim result == is_paradox(comparison, whole, layers)
+  proved require miss_no_stratum(holders, tables)
+  claim result == is_paradox(comparison, whole, tables)
 
   overall = direction(comparison, whole)
   overall != 0
-    and not some_layer_points(overall, comparison, layers, holders)
-    and some_layer_points(-overall, comparison, layers, holders)
+    and not some_stratum_points(overall, comparison, tables, holders)
+    and some_stratum_points(-overall, comparison, tables, holders)
 }
 
-// Whether the comparison's direction is `way`, which is 1 or -1, in any layer.
-fn some_layer_points(
+// Whether the comparison's direction is `way`, which is 1 or -1, in any stratum.
+fn some_stratum_points(
   way: Int,
   comparison: Comparison,
-  layers: [Counts],
+  tables: [Counts],
   holders: [Holders],
 ) -> Bool {
-  proved require miss_no_layer(holders, layers)
+  proved require miss_no_stratum(holders, tables)
   claim if way == 1 {
-    result == any layer in layers { effect(comparison, layer) > 0 }
+    result == any counts in tables { effect(comparison, counts) > 0 }
   }
 
   claim if way == -1 {
-    result == any layer in layers { effect(comparison, layer) < 0 }
+    result == any counts in tables { effect(comparison, counts) < 0 }
   }
 
   // Both sides need records, and the one that falls in the column more often needs one there.
@@ -160,7 +162,7 @@ fn some_layer_points(
     holders[row].of_row[..]
   }
 
-  candidates.any(at => direction(comparison, layers[at]) == way)
+  candidates.any(at => direction(comparison, tables[at]) == way)
 }
 
 // Returns 1 if the row falls in the column more often than what it's compared with, and -1 if less
@@ -181,15 +183,15 @@ pub fn direction(comparison: Comparison, counts: Counts) -> Int {
   Int((i128(hits) * other_size - i128(other_hits) * size).sign())
 }
 
-// The effect has a direction in the whole table, some layer points against it, and none with it.
-pub spec fn is_paradox(comparison: Comparison, whole: Counts, layers: [Counts]) -> Bool {
+// The effect has a direction in the whole table, some stratum points against it, and none with it.
+pub spec fn is_paradox(comparison: Comparison, whole: Counts, tables: [Counts]) -> Bool {
   if effect(comparison, whole) > 0 {
-    (every layer in layers { effect(comparison, layer) <= 0 })
-      and any layer in layers { effect(comparison, layer) < 0 }
+    (every counts in tables { effect(comparison, counts) <= 0 })
+      and any counts in tables { effect(comparison, counts) < 0 }
   } else {
     effect(comparison, whole) < 0
-      and (every layer in layers { effect(comparison, layer) >= 0 })
-      and any layer in layers { effect(comparison, layer) > 0 }
+      and (every counts in tables { effect(comparison, counts) >= 0 })
+      and any counts in tables { effect(comparison, counts) > 0 }
   }
 }
 
@@ -224,23 +226,23 @@ spec fn has_listed_rows(comparison: Comparison, whole: Counts) -> Bool {
 }
 
 // Leaving out the mirror images loses nothing, since each is reversed only if its listed form is.
-pub proof fn mirror_is_listed(comparison: Comparison, whole: Counts, layers: [Counts]) {
-  require every layer in layers {
-    layer.has_shape(whole.row_totals.size, whole.column_totals.size)
+pub proof fn mirror_is_listed(comparison: Comparison, whole: Counts, tables: [Counts]) {
+  require every counts in tables {
+    counts.has_shape(whole.row_totals.size, whole.column_totals.size)
   }
 
-  require fits(comparison, whole) and is_paradox(comparison, whole, layers)
+  require fits(comparison, whole) and is_paradox(comparison, whole, tables)
   claim is_listed(listed_form(comparison, whole), whole)
-  claim is_paradox(listed_form(comparison, whole), whole, layers)
+  claim is_paradox(listed_form(comparison, whole), whole, tables)
 
   spec listed = listed_form(comparison, whole)
   spec same = keeps_sign(comparison, whole)
   mirror_effect(comparison, whole)
-  prove every layer in layers {
-    effect(listed, layer)
-      == if same { effect(comparison, layer) } else { -effect(comparison, layer) }
+  prove every counts in tables {
+    effect(listed, counts)
+      == if same { effect(comparison, counts) } else { -effect(comparison, counts) }
   } by {
-    mirror_effect(comparison, layer)
+    mirror_effect(comparison, counts)
   }
 }
 

@@ -1,12 +1,12 @@
 import random
 import ./helpers { berkeley, counts_of }
 
-fn reversals_in(layers: [Counts]) -> List<Comparison> { reversals(sum_of(layers), layers) }
+fn reversals_in(tables: [Counts]) -> List<Comparison> { reversals(sum_of(tables), tables) }
 
-fn sum_of(layers: [Counts]) -> Counts {
-  var whole = Counts.new(layers[0].height(), layers[0].width())
-  for layer in layers {
-    for r, row in layer.cells {
+fn sum_of(tables: [Counts]) -> Counts {
+  var whole = Counts.new(tables[0].height(), tables[0].width())
+  for counts in tables {
+    for r, row in counts.cells {
       for c, count in row { whole.add(r, c, count) }
     }
   }
@@ -36,24 +36,24 @@ test "it's no reversal if a stratum agrees with the whole, or none has an effect
 }
 
 test "a third row doesn't hide a reversal between two others" {
-  layers = [counts_of([[81, 6], [234, 36], [1, 99]]), counts_of([[192, 71], [55, 25], [1, 99]])]
-  expect reversals_in(layers) == [first_two_rows]
+  tables = [counts_of([[81, 6], [234, 36], [1, 99]]), counts_of([[192, 71], [55, 25], [1, 99]])]
+  expect reversals_in(tables) == [first_two_rows]
 }
 
 test "a row can be reversed against all the others together" {
-  layers = [counts_of([[9, 1], [80, 20], [0, 0]]), counts_of([[30, 70], [0, 0], [2, 8]])]
-  expect reversals_in(layers).has(Comparison { row: 0, other_row: none, column: 0 })
+  tables = [counts_of([[9, 1], [80, 20], [0, 0]]), counts_of([[30, 70], [0, 0], [2, 8]])]
+  expect reversals_in(tables).has(Comparison { row: 0, other_row: none, column: 0 })
 }
 
 test "a stratum's effect counts even if it's too slight for a float" {
   n = 1_000_000_000_000
-  layers = [counts_of([[n, n - 1], [n + 1, n]]), counts_of([[0, n], [0, 0]])]
-  expect reversals_in(layers) == [first_two_rows]
+  tables = [counts_of([[n, n - 1], [n + 1, n]]), counts_of([[0, n], [0, 0]])]
+  expect reversals_in(tables) == [first_two_rows]
 }
 
-// Tries each comparison in every layer, by column, then by row, and with "all the rest" last.
-fn slow_reversals(layers: [Counts]) -> List<Comparison> {
-  whole = sum_of(layers)
+// Tries each comparison in every stratum, by column, then by row, and with "all the rest" last.
+fn slow_reversals(tables: [Counts]) -> List<Comparison> {
+  whole = sum_of(tables)
   var listed = List<Comparison>()
   for column in 0..if whole.width() == 2 { 1 } else { whole.width() } {
     for row in 0..whole.height() {
@@ -66,16 +66,16 @@ fn slow_reversals(layers: [Counts]) -> List<Comparison> {
   }
 
   listed.filter(comparison => {
-    agreements = layers.map(layer => direction(comparison, layer) * direction(comparison, whole))
+    agreements = tables.map(counts => direction(comparison, counts) * direction(comparison, whole))
     agreements.has(-1) and not agreements.has(1)
   })
 }
 
-test "sparse strata give the reversals that trying every layer does, in the same order" {
+test "sparse strata give the reversals that trying every stratum does, in the same order" {
   var rng = random.new(1), several = 0
   for _ in 0..1_000 {
     (height, width) = (2 + rng.below(4), 2 + rng.below(3))
-    layers = List.filled_by(2 + rng.below(12), _ => {
+    tables = List.filled_by(2 + rng.below(12), _ => {
       var counts = Counts.new(height, width)
       for _ in 0..1 + rng.below(3) {
         counts.add(rng.below(height), rng.below(width), 1 + rng.below(5))
@@ -84,8 +84,8 @@ test "sparse strata give the reversals that trying every layer does, in the same
       counts
     })
 
-    found = reversals_in(layers)
-    expect found == slow_reversals(layers)
+    found = reversals_in(tables)
+    expect found == slow_reversals(tables)
     if found.size > 1 { several += 1 }
   }
 

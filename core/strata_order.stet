@@ -4,22 +4,22 @@ import ./counts { Counts }
 
 // Returns the informative strata, in an order that only their counts decide. An exact test's steps
 // and the rounding of every sum depend on that order, so the strata's names mustn't set it.
-pub fn tables_to_pool(layers: [Counts]) -> List<Counts> {
-  claim is_permutation(result, informative(layers))
+pub fn informative_in_order(tables: [Counts]) -> List<Counts> {
+  claim is_permutation(result, informative_among(tables))
   claim result.sorted(goes_before)
 
-  var tables = layers.filter(layer => is_informative(layer))
-  proof can_be_sorted(tables)
-  tables.sort_with(goes_before)
-  tables
+  var informative = tables.filter(counts => is_informative(counts))
+  proof can_be_sorted(informative)
+  informative.sort_with(goes_before)
+  informative
 }
 
 // A single row or column leaves only one possible table, which says nothing.
-fn is_informative(layer: Counts) -> Bool {
-  claim result == (has_two(layer.row_totals) and has_two(layer.column_totals))
+fn is_informative(counts: Counts) -> Bool {
+  claim result == (has_two(counts.row_totals) and has_two(counts.column_totals))
 
-  layer.row_totals.count(total => total > 0) > 1
-    and layer.column_totals.count(total => total > 0) > 1
+  counts.row_totals.count(total => total > 0) > 1
+    and counts.column_totals.count(total => total > 0) > 1
 }
 
 // The largest go first, since adding their many outcomes to a sum of others takes more steps.
@@ -28,18 +28,18 @@ fn goes_before(first: Counts, second: Counts) -> Bool {
 }
 
 // The strata that have records in at least two rows and two columns.
-pub spec fn informative(layers: [Counts]) -> [Counts] {
-  layers.filter(layer => has_two(layer.row_totals) and has_two(layer.column_totals))
+pub spec fn informative_among(tables: [Counts]) -> [Counts] {
+  tables.filter(counts => has_two(counts.row_totals) and has_two(counts.column_totals))
 }
 
 spec fn has_two(totals: [Size]) -> Bool { totals.count(total => total > 0) >= 2 }
 
 // Renaming the strata only reorders them, and that leaves the very same tables to pool.
-pub proof fn order_is_ignored(layers: [Counts], reordered: [Counts]) {
-  require is_permutation(layers, reordered)
-  claim identical(tables_to_pool(layers), tables_to_pool(reordered))
+pub proof fn order_is_ignored(tables: [Counts], reordered: [Counts]) {
+  require is_permutation(tables, reordered)
+  claim identical(informative_in_order(tables), informative_in_order(reordered))
 
-  spec theirs = tables_to_pool(reordered)
+  spec theirs = informative_in_order(reordered)
   prove every counts in theirs { counts.row_totals.size > 0 }
   prove every at in 1..theirs.size {
     goes_before(theirs[at - 1], theirs[at]) or identical(theirs[at - 1], theirs[at])
@@ -48,7 +48,7 @@ pub proof fn order_is_ignored(layers: [Counts], reordered: [Counts]) {
   }
 
   // Both lists are sorted and have the same tables, and without ties there's only one such list.
-  permutation_sorted(tables_to_pool(layers), theirs, goes_before)
+  permutation_sorted(informative_in_order(tables), theirs, goes_before)
 }
 
 proof fn only_equals_tie(first: Counts, second: Counts) {

@@ -97,17 +97,19 @@ fn add_chance(edit total: F64, chance: F64) { total += chance }
 
 // A table that's being filled in, down each column, and what's left of its margins.
 data Partial { left_in_rows: List<Size>, left_in_columns: List<Size>, words: List<Int> }
-data Cell { row: Size, column: Size, digit: Digit }
+
+// A cell that can have records, and where it's packed.
+data Slot { row: Size, column: Size, digit: Digit }
 
 // Returns the chance of each table that has these margins.
 fn outcomes_of(counts: Counts, packing: Packing, edit budget: Budget) -> Chances fails OverBudget {
   claim add_chance.calls.size + budget.steps <= old budget.steps
 
-  var cells = List<Cell>(), outcomes: Chances = Map()
+  var slots = List<Slot>(), outcomes: Chances = Map()
   for column, in_column in counts.column_totals {
     for row, in_row in counts.row_totals {
       if in_row > 0 and in_column > 0 {
-        cells.push(Cell { row, column, digit: packing.digits[row][column] })
+        slots.push(Slot { row, column, digit: packing.digits[row][column] })
       }
     }
   }
@@ -118,40 +120,40 @@ fn outcomes_of(counts: Counts, packing: Packing, edit budget: Budget) -> Chances
     words: List.filled(packing.word_count, 0),
   }
 
-  partial.finish(cells, 0.0, edit outcomes, edit budget)
+  partial.finish(slots, 0.0, edit outcomes, edit budget)
   outcomes
 }
 
-// Records each way to fill in the remaining cells, and then leaves the table as it was.
+// Records each way to fill in the remaining slots, and then leaves the table as it was.
 fn Partial.finish(
   edit self,
-  cells: [Cell],
+  slots: [Slot],
   ln_chance: F64,
   edit outcomes: Chances,
   edit budget: Budget,
 ) fails OverBudget {
   claim add_chance.calls.size + budget.steps <= old budget.steps
-  decreases cells.size
+  decreases slots.size
 
-  cell = cells.first() else return record(edit outcomes, @words, ln_chance.exp(), edit budget)
+  slot = slots.first() else return record(edit outcomes, @words, ln_chance.exp(), edit budget)
   draw = Draw {
-    marked: @left_in_rows[cell.row],
-    unmarked: @left_in_rows[cell.row + 1..].sum(),
-    drawn: @left_in_columns[cell.column],
+    marked: @left_in_rows[slot.row],
+    unmarked: @left_in_rows[slot.row + 1..].sum(),
+    drawn: @left_in_columns[slot.column],
   }
 
   for count in draw.fewest()..draw.most() + 1 {
     budget.spend(1)
-    @place(cell, count)
+    @place(slot, count)
 
-    // allow(deep-input): there's one level for each cell, and a pooled table has at most 400.
-    @finish(cells[1..], ln_chance + draw.ln_chance(count), edit outcomes, edit budget)
-    @place(cell, -count)
+    // allow(deep-input): there's one level for each slot, and a pooled table has at most 400.
+    @finish(slots[1..], ln_chance + draw.ln_chance(count), edit outcomes, edit budget)
+    @place(slot, -count)
   }
 }
 
-fn Partial.place(edit self, cell: Cell, count: Int) {
-  @left_in_rows[cell.row] -= count
-  @left_in_columns[cell.column] -= count
-  @words[cell.digit.word] += cell.digit.unit * count
+fn Partial.place(edit self, slot: Slot, count: Int) {
+  @left_in_rows[slot.row] -= count
+  @left_in_columns[slot.column] -= count
+  @words[slot.digit.word] += slot.digit.unit * count
 }

@@ -9,7 +9,7 @@ pub data Tabulation<Row: Key, Column: Key, Stratum: Key> {
   strata: List<Stratum>,
   whole: Counts,
   // One table for each stratum, with the same rows and columns as the whole.
-  layers: List<Counts>,
+  tables: List<Counts>,
 }
 
 // Counts each record that has all three categories.
@@ -23,7 +23,7 @@ pub fn tabulate<Record: Any, Row: Key + Copy + Shown, Column: Key + Copy + Shown
   claim every s, stratum in result.strata {
     every r, row in result.rows {
       every c, column in result.columns {
-        result.layers[s].cells[r][c]
+        result.tables[s].cells[r][c]
           == records.count(record => cell_of(record) == (row, column, stratum))
       }
     }
@@ -32,24 +32,24 @@ pub fn tabulate<Record: Any, Row: Key + Copy + Shown, Column: Key + Copy + Shown
   lay_out(tally(records, cell_of))
 }
 
-// No category is listed twice, and the layers add up to the whole table, cell by cell.
+// No category is listed twice, and the strata's tables add up to the whole table, cell by cell.
 pub spec fn Tabulation.adds_up(self) -> Bool {
   has_no_repeats(@rows)
     and has_no_repeats(@columns)
     and has_no_repeats(@strata)
     and @whole.has_shape(@rows.size, @columns.size)
-    and @layers.size == @strata.size
-    and (every layer in @layers { layer.has_shape(@rows.size, @columns.size) })
-    and @whole.total == @layers.sum(layer => layer.total)
+    and @tables.size == @strata.size
+    and (every counts in @tables { counts.has_shape(@rows.size, @columns.size) })
+    and @whole.total == @tables.sum(counts => counts.total)
     and every r in 0..@rows.size {
       every c in 0..@columns.size {
-        @whole.count_at(r, c) == @layers.sum(layer => layer.count_at(r, c))
+        @whole.count_at(r, c) == @tables.sum(counts => counts.count_at(r, c))
       }
     }
 }
 
 pub spec fn Tabulation.has_no_empty_category(self) -> Bool {
-  @whole.has_no_empty_margin() and every layer in @layers { layer.total > 0 }
+  @whole.has_no_empty_margin() and every counts in @tables { counts.total > 0 }
 }
 
 pub spec fn has_no_repeats<Label: Exact + Equal>(labels: [Label]) -> Bool {
@@ -58,68 +58,68 @@ pub spec fn has_no_repeats<Label: Exact + Equal>(labels: [Label]) -> Bool {
   }
 }
 
-fn tally<Record: Any, Cell: Key + Copy>(
+fn tally<Record: Any, Categories: Key + Copy>(
   records: [Record],
-  cell_of: pure fn(Record) -> Cell?,
-) -> Map<Cell, Size> {
+  cell_of: pure fn(Record) -> Categories?,
+) -> Map<Categories, Size> {
   claim result.values().sum() == records.count(record => cell_of(record) is not none)
   claim every _, count in result { count > 0 }
-  claim every cell: Cell {
+  claim every cell: Categories {
     (result.get(cell) else 0) == records.count(record => cell_of(record) == cell)
   }
 
-  var counts = Map<Cell, Size>()
+  var tallies = Map<Categories, Size>()
   for record in records {
-    if cell_of(record) is some(cell) { counts.get_or_insert(cell, 0) += 1 }
+    if cell_of(record) is some(cell) { tallies.get_or_insert(cell, 0) += 1 }
   }
 
-  counts
+  tallies
 }
 
 fn lay_out<Row: Key + Copy + Shown, Column: Key + Copy + Shown, Stratum: Key + Copy + Shown>(
-  counts: Map<(Row, Column, Stratum), Size>,
+  tallies: Map<(Row, Column, Stratum), Size>,
 ) -> Tabulation<Row, Column, Stratum> {
-  proved require every _, count in counts { count > 0 }
+  proved require every _, count in tallies { count > 0 }
   claim result.adds_up()
   claim result.has_no_empty_category()
-  claim result.whole.total == counts.values().sum()
+  claim result.whole.total == tallies.values().sum()
   claim every s, stratum in result.strata {
     every r, row in result.rows {
       every c, column in result.columns {
-        result.layers[s].cells[r][c] == (counts.get((row, column, stratum)) else 0)
+        result.tables[s].cells[r][c] == (tallies.get((row, column, stratum)) else 0)
       }
     }
   }
 
-  rows = Axis.of(counts.map((cell, _) => cell.0))
-  columns = Axis.of(counts.map((cell, _) => cell.1))
-  strata = Axis.of(counts.map((cell, _) => cell.2))
+  rows = Axis.of(tallies.map((cell, _) => cell.0))
+  columns = Axis.of(tallies.map((cell, _) => cell.1))
+  strata = Axis.of(tallies.map((cell, _) => cell.2))
   var whole = Counts.new(rows.labels.size, columns.labels.size)
-  var layers = List.filled(strata.labels.size, whole)
-  for (row, column, stratum), count in counts {
+  var tables = List.filled(strata.labels.size, whole)
+  for (row, column, stratum), count in tallies {
     invariant every i in 0..strata.labels.size {
       every j in 0..rows.labels.size {
         every k in 0..columns.labels.size {
           cell = (rows.labels[j], columns.labels[k], strata.labels[i])
-          layers[i].count_at(j, k) == if _rest.has(cell) { 0 } else { counts.get(cell) else 0 }
+          tables[i].count_at(j, k) == if _rest.has(cell) { 0 } else { tallies.get(cell) else 0 }
         }
       }
     }
 
-    invariant every cell, _ in counts {
+    invariant every cell, _ in tallies {
       _rest.has(cell)
         or (whole.row_totals[rows.position(cell.0)] > 0
           and whole.column_totals[columns.position(cell.1)] > 0
-          and layers[strata.position(cell.2)].total > 0)
+          and tables[strata.position(cell.2)].total > 0)
     }
 
     r = rows.position(row)
     c = columns.position(column)
     whole.add(r, c, count)
-    layers[strata.position(stratum)].add(r, c, count)
+    tables[strata.position(stratum)].add(r, c, count)
   }
 
-  Tabulation { rows: rows.labels, columns: columns.labels, strata: strata.labels, whole, layers }
+  Tabulation { rows: rows.labels, columns: columns.labels, strata: strata.labels, whole, tables }
 }
 
 // The distinct categories along one side of a table.

@@ -11,12 +11,12 @@ test "records are counted in the whole table and in their stratum" {
   expect counted.rows == [:blue, :red] and counted.columns == [false, true]
   expect counted.strata == [9, 10]
   expect counted.whole.cells == [[1, 0], [0, 3]]
-  expect counted.layers.map(layer => layer.cells) == [[[1, 0], [0, 2]], [[0, 0], [0, 1]]]
+  expect counted.tables.map(counts => counts.cells) == [[[1, 0], [0, 2]], [[0, 0], [0, 1]]]
 }
 
 test "no records make an empty table" {
   counted = count_visits([none])
-  expect counted.whole == Counts.new(0, 0) and counted.layers.is_empty()
+  expect counted.whole == Counts.new(0, 0) and counted.tables.is_empty()
 }
 
 test "numbers are sorted by value, and before words" {
