@@ -5,7 +5,7 @@ import ./budget { OverBudget }
 import ./counts { Counts }
 import ./fisher
 import ./mantel_haenszel { Statistic, statistic }
-import ./small_counts { has_room_to_vary, together_expect }
+import ./small_counts { all_blocks_expect_enough, expect_enough }
 import ./summed
 import ./two_by_two
 
@@ -21,7 +21,7 @@ pub fn test_strata(informative: [Counts], options: Options) -> Test {
 
   Statistic { value, degrees_of_freedom } = statistic(informative)
   approximate = chi_square_test(value, degrees_of_freedom)
-  if has_room_to_vary(
+  if expect_enough(
     informative,
     informative[0].height(),
     informative[0].width(),
@@ -53,7 +53,7 @@ fn exact_p_value(informative: [Counts], steps: Size) -> F64 fails OverBudget {
 // else it's marked as rough and the exact test exceeds its budget.
 pub spec fn suits_strata(test: Test, informative: [Counts], options: Options) -> Bool {
   not informative.is_empty()
-    and (test.method == :chi_square) == together_expect(
+    and (test.method == :chi_square) == all_blocks_expect_enough(
       informative,
       informative[0].row_totals.size,
       informative[0].column_totals.size,
