@@ -1,7 +1,7 @@
 // Compares a cell with what independence within each stratum would predict.
 
 import ./counts { Counts }
-import ./fraction { Fraction, Total }
+import ./fraction { Fraction, ExactSum }
 
 // Each of these is a sum over all the strata.
 pub data Departure { expected: F64, excess: F64, variance: F64 }
@@ -17,7 +17,7 @@ pub fn Departure.of(tables: [Counts], row: Size, column: Size) -> Departure {
     variance += cell_variance(counts, row, column)
   }
 
-  expected = Total.of(expectations)
+  expected = ExactSum.of(expectations)
   Departure { expected: expected.to_float(), excess: expected.short_of(observed), variance }
 }
 

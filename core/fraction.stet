@@ -1,4 +1,8 @@
-// Compares a sum of fractions with a whole number, exactly. In floats, fifteen thirds are under 5.
+// Adds fractions exactly. In floats, fifteen thirds are under 5.
+//
+// There are two ways, each quick at its own job. `add_up_to_at_least` only compares the sum with a
+// minimum, so it adds one fraction at a time, and usually stops after a few. `ExactSum` is for the
+// sum's value, which takes them all, so it first groups them by denominator.
 
 import big { Integer }
 
@@ -45,9 +49,9 @@ pub fn add_up_to_at_least<Item: Any>(
 }
 
 // A sum of fractions that hasn't been rounded.
-pub type Total { top: Integer, bottom: Integer }
+pub type ExactSum { top: Integer, bottom: Integer }
 
-pub fn Total.of(fractions: [Fraction]) -> Total {
+pub fn ExactSum.of(fractions: [Fraction]) -> ExactSum {
   // Even very many strata have few different sizes, so this leaves little to do in big numbers.
   var tops_by_bottom = Map<Size, i128>()
   for fraction in fractions {
@@ -60,29 +64,32 @@ pub fn Total.of(fractions: [Fraction]) -> Total {
     bottom = bottom.mul_int(next_bottom)
   }
 
-  Total { top, bottom }
+  ExactSum { top, bottom }
 }
 
-pub fn Total.to_float(self) -> F64 {
+pub fn ExactSum.to_float(self) -> F64 {
   @top.divide_to_float(@bottom) else panic("no denominator is 0, and the sum fits in a float")
 }
 
-// Returns `whole` minus the total, which is only rounded after the subtraction.
-pub fn Total.short_of(self, whole: Size) -> F64 {
-  Total { top: @bottom.mul_int(whole).sub(@top), bottom: @bottom }.to_float()
+// Returns `whole` minus the sum, which is only rounded after the subtraction.
+pub fn ExactSum.short_of(self, whole: Size) -> F64 {
+  ExactSum { top: @bottom.mul_int(whole).sub(@top), bottom: @bottom }.to_float()
 }
 
-// A fraction of any size.
-pub spec data Sum { top: Int, bottom: Int }
+// What the claims mean by a sum. It never runs, and is kept apart from the code that it checks.
+pub spec data SpecSum { top: Int, bottom: Int }
 
-pub spec fn Sum.is_at_least(self, minimum: Int) -> Bool { @top >= minimum * @bottom }
+pub spec fn SpecSum.is_at_least(self, minimum: Int) -> Bool { @top >= minimum * @bottom }
 
-pub spec fn sum_of(fractions: [Fraction]) -> Sum {
+pub spec fn sum_of(fractions: [Fraction]) -> SpecSum {
   claim result.bottom > 0
 
-  last = fractions.last() else return Sum { top: 0, bottom: 1 }
+  last = fractions.last() else return SpecSum { top: 0, bottom: 1 }
   rest = sum_of(fractions[..fractions.size - 1])
-  Sum { top: rest.top * last.bottom + last.top * rest.bottom, bottom: rest.bottom * last.bottom }
+  SpecSum {
+    top: rest.top * last.bottom + last.top * rest.bottom,
+    bottom: rest.bottom * last.bottom,
+  }
 }
 
 proof fn never_shrinks(fractions: [Fraction], count: Int, minimum: Int) {
