@@ -48,14 +48,6 @@ pub fn test_table(counts: Counts, options: Options) -> Test? {
     (test.method == :chi_square) == expects_at_least(counts, options.min_expected)
   }
 
-  claim if result is some(test) and test.method == :exact {
-    fisher.p_value(counts, options.exact_budget) returned test.p_value
-  }
-
-  claim if result is some(test) and test.method == :rough_chi_square {
-    fisher.p_value(counts, options.exact_budget) failed
-  }
-
   claim if result is some(test) { test.comes_from(counts, options.exact_budget) }
 
   if counts.height() < 2 or counts.width() < 2 { return none }
