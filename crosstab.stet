@@ -1,7 +1,8 @@
 // Cross-tabulates records by two categories, and tests whether the categories are associated.
 //
-// A category is a value such as a Text, a number, a Bool or a variant. Rows, columns and strata are
-// sorted by how their categories print, with numbers first and in order of value.
+// A category is a value such as a Text, an Int, a Decimal, a Bool or a variant, but not a float.
+// Rows, columns and strata are sorted by how their categories print, with numbers first and in
+// order of value.
 
 pub module
 

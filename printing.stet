@@ -140,8 +140,8 @@ fn ratio_text(ratio: OddsRatio?) -> Text {
   "{rounded(estimate)} ({rounded(range.low)} to {rounded(range.high)})"
 }
 
-// Rounds a number that isn't negative to three digits, or to a whole number if it's larger. A tiny
-// or a huge one has three digits and an exponent.
+// Rounds a number that isn't negative to three digits, or to a whole number if it's 1000 or more.
+// One that's below a millionth, or is at least a billion, has three digits and an exponent.
 fn rounded(number: F64) -> Text {
   if number == 0.0 { return "0" }
   if number == F64.infinity() { return "infinite" }

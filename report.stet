@@ -33,14 +33,16 @@ pub data Unstratified {}
 // There's an odds ratio if it's two by two and none is empty.
 pub data Layer<Stratum: Key> { stratum: Stratum, counts: Counts, odds_ratio: OddsRatio? }
 
-// The Cochran-Mantel-Haenszel test, which compares the rows only within each stratum.
+// What the strata show together, with the rows compared only within each stratum. There's a test of
+// association, and for a two-by-two table an odds ratio and a test of whether the strata share it.
 pub data Pooled<Row: Key, Column: Key> {
   // The Mantel-Haenszel odds ratio, which is none unless the table is two by two.
   odds_ratio: OddsRatio?,
   // Breslow and Day's test of whether the strata share that ratio. This is none unless the table is
   // two by two, and at least two strata have records in both rows and both columns.
   homogeneity: Test?,
-  // With only one stratum, this is the whole table's test.
+  // The Cochran-Mantel-Haenszel test, or its exact form. With only one stratum, this is the whole
+  // table's test.
   test: Test,
   verdict: Verdict,
   // The fewest cells that make up half of all the contributions, with any ties, largest first. A

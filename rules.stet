@@ -1,4 +1,4 @@
-// The terms that the claims in crosstab.stet are written in.
+// The terms that the claims in crosstab.stet and warnings.stet are written in.
 
 part of crosstab
 

@@ -9,11 +9,14 @@ import ./rounding
 pub type Significance = F64 where 0.0 < it < 1.0
 
 pub data Options {
-  // A p-value at or below this shows an association. Intervals have a confidence of 1 minus this.
+  // A p-value at or below this shows an association, or that the strata's odds ratios differ.
+  // Intervals have a confidence of 1 minus this.
   significance: Significance = 0.05,
-  // An expected count below this is small, and calls for an exact test.
+  // An expected count below this is small, and calls for an exact test. The test of homogeneity has
+  // no exact form, so a fitted count below this makes it rough.
   min_expected: Size = 5,
-  // The steps that each exact test may take. The default is up to a few seconds of work.
+  // The steps that each exact test may take. The test of homogeneity takes none. The default is up
+  // to a few seconds of work in a native build.
   exact_budget: Size = 20_000_000,
 }
 
