@@ -1,8 +1,8 @@
 // Checks that a report on very many small strata takes seconds, and prints how long each took.
 import crosstab { Options, Report }
 import random
-
-data Visit { group: Int, choice: Int, site: Int }
+import ../tests/answers { Answer }
+import ./timing { check, timed }
 
 // How the records of one site get their groups, or their choices.
 type Spread = at_random | all_in_one | in_a_fixed_pair
@@ -19,44 +19,29 @@ fn Side.draw(self, edit rng: random.Rng, site: Size) -> Int {
 
 data Study { groups: Side, choices: Side, sites: Size, site_size: Size }
 
-fn timed(study: Study, options: Options = Options {}) -> Report<Int, Int, Int> {
+fn Study.run(self, options: Options = Options {}) -> Report<Int, Int, Int> {
   var rng = random.new(1)
-  records = List.filled_by(study.sites * study.site_size, at => {
-    site = at / study.site_size
-    Visit {
-      group: study.groups.draw(edit rng, site),
-      choice: study.choices.draw(edit rng, site),
-      site,
-    }
+  answers = List.filled_by(@sites * @site_size, at => {
+    site = at / @site_size
+    Answer { group: @groups.draw(edit rng, site), choice: @choices.draw(edit rng, site), site }
   })
 
-  start = Clock.monotonic()
-  report = crosstab.analyze_by_stratum(
-    records,
-    one => one.group,
-    one => one.choice,
-    one => one.site,
-    options,
-  )
-  taken = Clock.monotonic() - start
-  Console.print("{study}: {taken}")
-  if taken > 10s { panic("a report took {taken}") }
-  report
+  timed("{self}", answers, options, limit: 10s)
 }
 
 fn main() {
   fifty = Side { size: 50, spread: :at_random }
-  _ = timed(Study { groups: fifty, choices: fifty, sites: 50_000, site_size: 2 })
+  _ = Study { groups: fifty, choices: fifty, sites: 50_000, site_size: 2 }.run()
 
   for (height, width) in [(50, 50), (200, 2), (20, 20)] {
-    households = timed(Study {
+    households = Study {
       groups: Side { size: height, spread: :all_in_one },
       choices: Side { size: width, spread: :at_random },
       sites: 50_000,
       site_size: 3,
-    })
+    }
 
-    if households.warnings != [:untested_within_strata] { panic("no household can be tested") }
+    check(households.run().warnings == [:untested_within_strata], "no household can be tested")
   }
 
   // No shape of table, or way to fill its strata, may be slow. Exact tests have their own budget.
@@ -70,7 +55,7 @@ fn main() {
           site_size: 6,
         }
 
-        _ = timed(study, Options { exact_budget: 0 })
+        _ = study.run(Options { exact_budget: 0 })
       }
     }
   }

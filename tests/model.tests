@@ -1,9 +1,10 @@
 // Compares whole reports with slow answers that are worked out straight from the records.
 
-import crosstab { Cell, Options, Report }
+import crosstab { Cell, Options }
 import random
 import ../core/helpers { choose }
-import ./samples { Answer, answers_of, by_site }
+import ./answers { Answer, answers_of, report_of }
+import ./samples { by_site }
 
 // Makes lopsided tables, in which reversals, ties and empty rows are all common.
 fn drawn_answers(edit rng: random.Rng) -> List<Answer> {
@@ -14,10 +15,6 @@ fn drawn_answers(edit rng: random.Rng) -> List<Answer> {
       List.filled_by(width, _ => rng.below(scale + 1))
     })
   }))
-}
-
-fn report_of(answers: [Answer]) -> Report<Int, Int, Int> {
-  crosstab.analyze_by_stratum(answers, one => one.group, one => one.choice, one => one.site)
 }
 
 // How much larger a share of one group than of another made a choice, or 0 if either is absent.

@@ -1,5 +1,6 @@
 import crosstab { Effect, Options, Warning }
-import ./samples { answers_of, by_site, whole }
+import ./answers { answers_of }
+import ./samples { by_site, whole }
 
 test "an association is printed with the cells most responsible" {
   expect "{whole([[762, 327, 468], [484, 239, 477]])}" == """
