@@ -1,4 +1,5 @@
 import ./helpers { agree, counts_of }
+import ../tests/studies { party_by_gender }
 
 test "the tail agrees with mpmath's incomplete gamma function" {
   (value, degrees, tail) = each(
@@ -24,7 +25,7 @@ test "rounding never takes the tail past 1" {
 }
 
 test "party and gender, from Agresti's Introduction to Categorical Data Analysis" {
-  counts = counts_of([[762, 327, 468], [484, 239, 477]])
+  counts = counts_of(party_by_gender)
   expect statistic(counts).to_fixed(3) == "30.070"
   expect [0, 1, 2].map(c => residual(counts, 0, c).to_fixed(3)) == ["4.502", "0.699", "-5.316"]
   expect most_responsible(counts) == [(1, 2), (0, 2)]

@@ -1,7 +1,8 @@
-import ./helpers { agree, counts_of }
+import ./helpers { agree, counts_of, tables_of }
+import ../tests/studies { hidden_gap }
 
 test "a cell's expected count, excess and variance are added up across the strata" {
-  tables = [counts_of([[18, 2], [60, 40], [35, 15]]), counts_of([[40, 60], [2, 18], [15, 35]])]
+  tables = tables_of(hidden_gap)
   cell = Departure.of(tables, 0, 0)
   expect cell.expected.to_fixed(4) == "46.8235" and cell.excess.to_fixed(4) == "11.1765"
   expect cell.residual().to_fixed(4) == "3.0777" and cell.contribution().to_fixed(4) == "2.6678"

@@ -1,5 +1,6 @@
 import random
 import ./counts { Counts }
+import ../tests/studies { Grid }
 
 pub fn counts_of(cells: [List<Size>]) -> Counts {
   var counts = Counts.new(cells.size, cells[0].size)
@@ -9,6 +10,8 @@ pub fn counts_of(cells: [List<Size>]) -> Counts {
 
   counts
 }
+
+pub fn tables_of(strata: [Grid]) -> List<Counts> { strata.map(cells => counts_of(cells)) }
 
 // Whether two numbers agree to nine digits.
 pub fn agree(found: F64, reference: F64) -> Bool {
@@ -41,18 +44,6 @@ pub fn drawn_strata(
     for _ in 0..rng.below(most_records - 1) { counts.add(rng.below(height), rng.below(width), 1) }
     counts
   })
-}
-
-// Men and then women who were admitted and rejected, in six departments at Berkeley in 1973.
-pub fn berkeley() -> List<Counts> {
-  [
-    counts_of([[512, 313], [89, 19]]),
-    counts_of([[353, 207], [17, 8]]),
-    counts_of([[120, 205], [202, 391]]),
-    counts_of([[138, 279], [131, 244]]),
-    counts_of([[53, 138], [94, 299]]),
-    counts_of([[22, 351], [24, 317]]),
-  ]
 }
 
 pub fn choose(size: Int, chosen: Int) -> Int {

@@ -1,6 +1,7 @@
 import random
-import ./helpers { agree, berkeley, counts_of, drawn_strata }
+import ./helpers { agree, counts_of, drawn_strata, tables_of }
 import ./odds
+import ../tests/studies { berkeley }
 
 fn pooled_ratio(tables: [Counts]) -> F64 {
   odds.odds_ratio(tables, 2.0)?.estimate else panic("some stratum is informative")
@@ -12,7 +13,7 @@ fn test_of(tables: [Counts], min_expected: Size = 5) -> Test {
 
 // The references in this file were worked out with mpmath.
 test "Berkeley's departments don't share an odds ratio" {
-  test = test_of(berkeley())
+  test = test_of(tables_of(berkeley))
   expect test.method == :chi_square and test.degrees_of_freedom == 5
   expect agree(test.statistic, 18.82550125205276) and agree(test.p_value, 0.002071401397881249)
 }

@@ -1,18 +1,15 @@
 import random
 import ./chi_square
-import ./helpers { agree, counts_of, drawn_strata }
+import ./helpers { agree, counts_of, drawn_strata, tables_of }
+import ../tests/studies { party_by_gender, three_by_three }
 
 test "two strata of three by three" {
-  found = statistic([
-    counts_of([[20, 10, 10], [10, 20, 10], [10, 10, 20]]),
-    counts_of([[15, 5, 10], [10, 10, 10], [5, 10, 25]]),
-  ])
-
+  found = statistic(tables_of(three_by_three))
   expect found.value.to_fixed(6) == "27.256942" and found.degrees_of_freedom == 4
 }
 
 test "one stratum gives Pearson's statistic, less one part in its size" {
-  counts = counts_of([[762, 327, 468], [484, 239, 477]])
+  counts = counts_of(party_by_gender)
   expect agree(statistic([counts]).value, chi_square.statistic(counts) * 2756.0 / 2757.0)
 }
 

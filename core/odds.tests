@@ -1,4 +1,5 @@
-import ./helpers { Few, agree, berkeley, corner_of, counts_of }
+import ./helpers { Few, agree, corner_of, counts_of, tables_of }
+import ../tests/studies { berkeley }
 
 test "the normal spread matches its tables" {
   expect agree(normal_spread(0.05), 1.959963984540054)
@@ -16,7 +17,7 @@ test "one table gets the plain odds ratio and Woolf's interval" {
 }
 
 test "Berkeley's admissions pool as they do in R" {
-  ratio = odds_ratio(berkeley(), normal_spread(0.05)) else panic("no margin is empty")
+  ratio = odds_ratio(tables_of(berkeley), normal_spread(0.05)) else panic("no margin is empty")
   range = ratio.interval else panic("no cell is empty")
   expect [range.low, ratio.estimate, range.high].map(x => x.to_fixed(6))
     == ["0.771907", "0.904697", "1.060330"]

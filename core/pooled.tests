@@ -1,7 +1,8 @@
 import random
-import ./helpers { agree, berkeley, counts_of, drawn_strata }
+import ./helpers { agree, counts_of, drawn_strata, tables_of }
 import ./hypergeometric { Draw }
 import ./strata_order { informative_in_order }
+import ../tests/studies { berkeley }
 
 fn tested(tables: [Counts], options: Options = Options {}) -> Test {
   test_strata(informative_in_order(tables), options)
@@ -19,7 +20,7 @@ fn rabbits() -> List<Counts> {
 }
 
 test "Berkeley's admissions show no association within departments" {
-  test = tested(berkeley())
+  test = tested(tables_of(berkeley))
   expect test.method == :chi_square and test.degrees_of_freedom == 1
   expect test.statistic.to_fixed(4) == "1.5246" and test.p_value.to_fixed(4) == "0.2169"
 }
@@ -107,7 +108,7 @@ test "matched pairs get McNemar's test, and the sign test when few disagree" {
 
 // The reference was worked out with exact fractions.
 test "Berkeley's admissions can be tested exactly too" {
-  test = tested(berkeley(), Options { min_expected: 10_000 })
+  test = tested(tables_of(berkeley), Options { min_expected: 10_000 })
   expect test.method == :exact and agree(test.p_value, 0.22776252679820602)
 }
 

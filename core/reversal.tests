@@ -1,5 +1,6 @@
 import random
-import ./helpers { berkeley, counts_of }
+import ./helpers { counts_of, tables_of }
+import ../tests/studies { berkeley, kidney_stones }
 
 fn reversals_in(tables: [Counts]) -> List<Comparison> { reversals(sum_of(tables), tables) }
 
@@ -14,24 +15,19 @@ fn sum_of(tables: [Counts]) -> Counts {
   whole
 }
 
-// Charig's treatments for small and large kidney stones. The first is better for each size.
-fn kidney_stones() -> List<Counts> {
-  [counts_of([[81, 6], [234, 36]]), counts_of([[192, 71], [55, 25]])]
-}
-
 const first_two_rows = Comparison { row: 0, other_row: 1, column: 0 }
 
 test "the kidney stone paradox is found once" {
-  expect reversals_in(kidney_stones()) == [first_two_rows]
+  expect reversals_in(tables_of(kidney_stones)) == [first_two_rows]
 }
 
 test "a stratum with a tie or a missing row doesn't hide a reversal" {
   silent = each(counts_of([[1, 1], [2, 2]]), counts_of([[3, 1], [0, 0]]), Counts.new(2, 2))
-  expect reversals_in(kidney_stones() + [silent]) == [first_two_rows]
+  expect reversals_in(tables_of(kidney_stones) + [silent]) == [first_two_rows]
 }
 
 test "it's no reversal if a stratum agrees with the whole, or none has an effect" {
-  expect reversals_in(berkeley()).is_empty()
+  expect reversals_in(tables_of(berkeley)).is_empty()
   expect reversals_in([counts_of([[90, 10], [9, 1]]), counts_of([[1, 9], [10, 90]])]).is_empty()
 }
 

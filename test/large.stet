@@ -2,6 +2,7 @@
 import random
 import ../tests/answers { Answer, answers_of }
 import ./timing { check, timed }
+import ../tests/studies { four_sites }
 
 fn drawn_answers(count: Size, groups: Size, choices: Size, sites: Size) -> List<Answer> {
   var rng = random.new(1)
@@ -11,14 +12,6 @@ fn drawn_answers(count: Size, groups: Size, choices: Size, sites: Size) -> List<
     site: rng.below(sites),
   })
 }
-
-// The exact test within these sites only fits the default budget if it takes them in a good order.
-const four_sites: List<List<List<Int>>> = [
-  [[6, 2, 4, 4], [2, 11, 5, 4], [2, 3, 6, 1]],
-  [[2, 0, 1, 0], [0, 0, 0, 1], [0, 0, 0, 0]],
-  [[1, 0, 0, 1], [0, 0, 0, 0], [0, 0, 1, 1]],
-  [[0, 1, 0, 0], [1, 1, 0, 0], [0, 0, 1, 0]],
-]
 
 fn check_numbering(numbers: [Int]) {
   answers = answers_of(four_sites).map(one => Answer { ..one, site: numbers[one.site] })

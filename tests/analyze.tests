@@ -1,5 +1,6 @@
 import crosstab { Options }
 import ./samples { whole }
+import ./studies { party_by_gender }
 
 type Drink = tea | coffee
 data Order { city: Text, drink: Drink? }
@@ -21,7 +22,7 @@ test "categories can be of different types, and a record that lacks one is skipp
 }
 
 test "a large table gets the chi-square test, and names the cells most responsible" {
-  report = whole([[762, 327, 468], [484, 239, 477]])
+  report = whole(party_by_gender)
   expect report.verdict == :associated and report.warnings.is_empty()
   expect report.test is some(test)
     and test.method == :chi_square

@@ -2,11 +2,12 @@
 // test/ can import it too.
 
 import crosstab { Options, Report }
+import ./studies { Grid }
 
 pub data Answer { group: Int, choice: Int, site: Int }
 
 // Makes one record for each count, where sites[site][group][choice] is a count.
-pub fn answers_of(sites: [List<List<Int>>]) -> List<Answer> {
+pub fn answers_of(sites: [Grid]) -> List<Answer> {
   var answers = List<Answer>()
   for site, groups in sites {
     for group, choices in groups {

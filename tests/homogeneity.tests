@@ -3,6 +3,7 @@
 import crosstab { Options, Report }
 import random
 import ./samples { by_site }
+import ./studies { Grid, berkeley, three_by_three }
 
 // The test's method, statistic and degrees of freedom.
 fn summary(report: Report<Int, Int, Int>) -> Text {
@@ -15,17 +16,8 @@ fn has_p_value(report: Report<Int, Int, Int>, p_value: F64) -> Bool {
   report.pooled?.homogeneity is some(test) and test.p_value.is_near(p_value, p_value * 5e-6)
 }
 
-const opposite: List<List<List<Int>>> = [[[80, 20], [20, 80]], [[20, 80], [80, 20]]]
-const unequal: List<List<List<Int>>> = [[[60, 20], [20, 60]], [[50, 30], [30, 50]]]
-
-const departments: List<List<List<Int>>> = [
-  [[512, 313], [89, 19]],
-  [[353, 207], [17, 8]],
-  [[120, 205], [202, 391]],
-  [[138, 279], [131, 244]],
-  [[53, 138], [94, 299]],
-  [[22, 351], [24, 317]],
-]
+const opposite: List<Grid> = [[[80, 20], [20, 80]], [[20, 80], [80, 20]]]
+const unequal: List<Grid> = [[[60, 20], [20, 60]], [[50, 30], [30, 50]]]
 
 test "opposite effects that pool to 1" {
   report = by_site(opposite)
@@ -40,13 +32,13 @@ test "opposite effects that pool to 1" {
 }
 
 test "Berkeley's six departments differ" {
-  report = by_site(departments)
+  report = by_site(berkeley)
   expect summary(report) == "chi_square 18.825501, df 5" and has_p_value(report, 0.00207140)
   expect report.warnings == [:reversed_on_balance, :strata_disagree, :explained_by_strata]
 }
 
 test "without the first department, there's no evidence that they differ" {
-  report = by_site(departments[1..])
+  report = by_site(berkeley[1..])
   expect summary(report) == "chi_square 2.558207, df 4" and has_p_value(report, 0.634244)
   expect report.warnings == [:explained_by_strata]
   expect "{report}".contains(
@@ -62,7 +54,7 @@ test "strata can differ while both verdicts are associated" {
 }
 
 test "effects that point the same way can differ, and an uninformative stratum changes nothing" {
-  extra: List<List<List<Int>>> = each([], [[[25, 15], [0, 0]]], [[[2, 0], [1, 0]]])
+  extra: List<Grid> = each([], [[[25, 15], [0, 0]]], [[[2, 0], [1, 0]]])
   report = by_site(unequal + extra)
   expect summary(report) == "chi_square 5.784771, df 1" and has_p_value(report, 0.0161656)
   expect report.warnings == [:strata_disagree]
@@ -79,10 +71,7 @@ test "strata whose odds ratios are both 4" {
 }
 
 test "there's no test of one informative stratum, or of a larger table" {
-  sites: List<List<List<Int>>> = each(
-    [[[30, 10], [10, 30]], [[25, 15], [0, 0]]],
-    [[[20, 10, 10], [10, 20, 10], [10, 10, 20]], [[15, 5, 10], [10, 10, 10], [5, 10, 25]]],
-  )
+  sites: List<Grid> = each([[[30, 10], [10, 30]], [[25, 15], [0, 0]]], three_by_three)
 
   report = by_site(sites)
   expect report.pooled is some(pooled) and pooled.homogeneity is none
@@ -90,7 +79,7 @@ test "there's no test of one informative stratum, or of a larger table" {
 }
 
 test "a small fitted count in any stratum makes the test rough, and leaves its numbers" {
-  sites: List<List<List<Int>>> = [[[3, 0], [0, 3]], [[0, 3], [3, 0]], [[50, 50], [50, 50]]]
+  sites: List<Grid> = [[[3, 0], [0, 3]], [[0, 3], [3, 0]], [[50, 50], [50, 50]]]
   report = by_site(sites)
   expect summary(report) == "rough_chi_square 12.000000, df 2" and has_p_value(report, 0.00247875)
   expect summary(by_site(sites, Options { min_expected: 1 })) == "chi_square 12.000000, df 2"
@@ -108,21 +97,21 @@ test "the warning turns at the test's own p-value, with a verdict's allowance fo
 }
 
 test "the warning follows those of reversals and budgets, and crowds none out" {
-  sites: List<List<List<Int>>> = [[[39, 1], [60, 40]], [[30, 70], [11, 29]]]
+  sites: List<Grid> = [[[39, 1], [60, 40]], [[30, 70], [11, 29]]]
   expect by_site(sites, Options { min_expected: 100, exact_budget: 0 }).warnings
     is [:over_budget, :reversed(_), :pooled_over_budget, :strata_may_disagree, :hidden_by_strata]
   expect by_site(sites).warnings is [:reversed(_), :strata_disagree, :hidden_by_strata]
 }
 
 test "strata whose odds ratios are all 0, or all infinite, don't disagree" {
-  sites: List<List<List<Int>>> = [[[30, 0], [10, 20]], [[15, 15], [0, 30]]]
+  sites: List<Grid> = [[[30, 0], [10, 20]], [[15, 15], [0, 30]]]
   report = by_site(each(sites, sites.map(rows => rows.reversed())))
   expect summary(report) == "rough_chi_square 0.000000, df 1" and has_p_value(report, 1.0)
   expect report.warnings.is_empty()
 }
 
-const one_way: List<List<Int>> = [[1, 0], [0, 1]]
-const other_way: List<List<Int>> = [[0, 1], [1, 0]]
+const one_way: Grid = [[1, 0], [0, 1]]
+const other_way: Grid = [[0, 1], [1, 0]]
 
 test "ten matched pairs, five each way, are too rough to tell apart" {
   report = by_site(List.filled(5, one_way) + List.filled(5, other_way))
@@ -134,7 +123,7 @@ test "ten matched pairs, five each way, are too rough to tell apart" {
 }
 
 test "thousands of strata that vary as chance would are too many, though no fitted count is small" {
-  var sites = List<List<List<Int>>>()
+  var sites = List<Grid>()
   for k, count in [0, 2, 33, 234, 716, 1031, 716, 234, 33, 2] {
     sites.grow_by(count, [[k, 10 - k], [10 - k, k]])
   }
@@ -146,8 +135,8 @@ test "thousands of strata that vary as chance would are too many, though no fitt
 }
 
 test "the test turns rough just past the limit, which only informative strata count toward" {
-  even: List<List<Int>> = [[5, 5], [5, 5]]
-  one_row: List<List<Int>> = [[1, 1], [0, 0]]
+  even: Grid = [[5, 5], [5, 5]]
+  one_row: Grid = [[1, 1], [0, 0]]
   under = by_site(List.filled(23, even) + List.filled(each(0, 100), one_row))
   expect summary(under) == "chi_square 0.000000, df 22" and under.warnings.is_empty()
   over = by_site(List.filled(24, even), Options { min_expected: each(0, 5) })
@@ -162,7 +151,8 @@ test "strata that are just at the limit aren't too many" {
   expect summary(two) == "chi_square 0.000000, df 1" and two.warnings.is_empty()
 
   // Here 2/40 + 24/20 is √25 / 4, though in floats the sum comes out a little larger.
-  sites = List.filled_by(26, at => List.filled(2, List.filled(2, if at < 2 { 10 } else { 5 })))
+  sites =
+    List.filled_by(26, at => List.filled(2, List<Size>.filled(2, if at < 2 { 10 } else { 5 })))
   expect summary(by_site(sites)) == "chi_square 0.000000, df 25"
 }
 
@@ -173,10 +163,10 @@ test "one tiny stratum makes the warning a doubtful one" {
 }
 
 // Each row's records fall in the first column by that row's own chance, in tenths.
-fn drawn_site(edit rng: random.Rng, row_size: Size, tenths: [Int]) -> List<List<Int>> {
+fn drawn_site(edit rng: random.Rng, row_size: Size, tenths: [Int]) -> Grid {
   tenths.map(chance => {
     hits = List.filled_by(row_size, _ => rng.below(10)).count(drawn => drawn < chance)
-    [hits, row_size - hits].list()
+    [hits, row_size - hits].map(count => Size(count))
   })
 }
 

@@ -5,6 +5,7 @@ import random
 import ../core/helpers { choose }
 import ./answers { Answer, answers_of, report_of }
 import ./samples { by_site }
+import ./studies { Grid }
 
 // Makes lopsided tables, in which reversals, ties and empty rows are all common.
 fn drawn_answers(edit rng: random.Rng) -> List<Answer> {
@@ -137,7 +138,7 @@ test "both verdicts turn at the true p-value, in every small two-by-two table" {
     expect below.verdict == :no_evidence and below.pooled?.verdict == :no_evidence
 
     // Beside a lone record, the stratum gets a test of its own.
-    sites: List<List<List<Int>>> = [[[a, b], [c, d]], [[1]]]
+    sites: List<Grid> = [[[a, b], [c, d]], [[1]]]
     expect by_site(sites, Options { significance: p_value }).pooled?.verdict == :associated
     expect by_site(sites, Options { significance: p_value * (1.0 - 1e-8) }).pooled?.verdict
       == :no_evidence

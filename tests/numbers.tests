@@ -2,6 +2,7 @@
 
 import crosstab { OddsRatio, Options, Report, Significance, Test }
 import ./samples { by_site }
+import ./studies { Grid }
 
 type Count = Int where 0 <= it <= 7
 
@@ -11,13 +12,13 @@ test "no number in a report is NaN or out of its range" (
 ) {
   (height, width) = each((1, 1), (1, 3), (2, 1), (2, 2), (3, 3))
   counts =
-    sites.map(site => List.filled_by(height, r => List<Int>.filled_by(width, c => site[r][c])))
+    sites.map(site => List.filled_by(height, r => List<Size>.filled_by(width, c => site[r][c])))
   expect is_in_range(by_site(counts, Options { significance, exact_budget: each(0, 100_000) }))
 }
 
 test "lopsided tables and extreme significance levels give no NaN either" {
   many = 200_000
-  sites: List<List<List<Int>>> = each(
+  sites: List<Grid> = each(
     [[[many, 0], [0, 1]]],
     [[[many, 0], [0, many]]],
     [[[1, many], [0, 1]], [[many, 1], [1, 0]]],

@@ -1,9 +1,10 @@
 import crosstab { Effect, Options, Warning }
 import ./answers { answers_of }
 import ./samples { by_site, whole }
+import ./studies { Grid, party_by_gender, three_by_three }
 
 test "an association is printed with the cells most responsible" {
-  expect "{whole([[762, 327, 468], [484, 239, 477]])}" == """
+  expect "{whole(party_by_gender)}" == """
               0    1    2  total
     0       762  327  468   1557
     1       484  239  477   1200
@@ -40,8 +41,9 @@ test "a report on no usable records says so" {
 
 test "any table prints, without a NaN" (sites: [[[u8; 3]; 3]; 2]) {
   (height, width) = each((1, 2), (2, 1), (2, 2), (3, 3))
-  counts =
-    sites.map(site => List.filled_by(height, r => List.filled_by(width, c => Int(site[r][c]) % 8)))
+  counts = sites.map(
+    site => List.filled_by(height, r => List<Size>.filled_by(width, c => Int(site[r][c]) % 8))
+  )
   expect not "{by_site(counts)}".lower_ascii().contains("nan")
 }
 
@@ -106,7 +108,7 @@ test "a line break in a category can't add a verdict to the report" {
 
 test "no category can break a line or reach the terminal, wherever it's printed" (drawn: Text) {
   // This study has an association and a reversal, so every kind of line names a category.
-  sites: List<List<List<Int>>> = [[[19, 1], [80, 20]], [[20, 80], [1, 19]]]
+  sites: List<Grid> = [[[19, 1], [80, 20]], [[20, 80], [1, 19]]]
   suffix = drawn + each("", "\n", "\r", "\u{1b}[2J", "\u{2028}", "\u{202e}")
   report = crosstab.analyze_by_stratum(
     answers_of(sites),
@@ -131,10 +133,7 @@ test "an association within strata is printed with its own cells" {
 
 test "a larger table prints its verdict within strata, and no odds ratios" {
   report = crosstab.analyze_by_stratum(
-    answers_of([
-      [[20, 10, 10], [10, 20, 10], [10, 10, 20]],
-      [[15, 5, 10], [10, 10, 10], [5, 10, 25]],
-    ]),
+    answers_of(three_by_three),
     one => "{["a", "b", "c"][one.group]}",
     one => "{["x", "y", "z"][one.choice]}",
     one => one.site,

@@ -3,34 +3,28 @@
 import crosstab { Options, Report }
 import random
 import ./samples { by_site }
+import ./studies { Grid, four_sites }
 
 // test/large.stet tries all 24 ways to number them, which would be slow here.
 test "four sites get the same exact test, numbered up or down" {
   set_time_limit(120s)
-  sites: List<List<List<Int>>> = [
-    [[6, 2, 4, 4], [2, 11, 5, 4], [2, 3, 6, 1]],
-    [[2, 0, 1, 0], [0, 0, 0, 1], [0, 0, 0, 0]],
-    [[1, 0, 0, 1], [0, 0, 0, 0], [0, 0, 1, 1]],
-    [[0, 1, 0, 0], [1, 1, 0, 0], [0, 0, 1, 0]],
-  ]
-
-  report = by_site(each(sites, sites.reversed()))
+  report = by_site(each(four_sites, four_sites.reversed()))
   expect report.pooled?.test.method == :exact
   expect report.pooled?.test.p_value.to_fixed(7) == "0.0789088"
   expect report.warnings == [:explained_by_strata]
 }
 
 // Makes small sites, some of which have the same size or the same margins as another.
-fn drawn_sites(edit rng: random.Rng, height: Size, width: Size) -> List<List<List<Int>>> {
+fn drawn_sites(edit rng: random.Rng, height: Size, width: Size) -> List<Grid> {
   List.filled_by(2 + rng.below(4), _ => {
-    var cells = List.filled(height, List.filled(width, 0))
+    var cells = List.filled(height, List<Size>.filled(width, 0))
     for _ in 0..[2, 4, 4, 9][rng.below(4)] { cells[rng.below(height)][rng.below(width)] += 1 }
     cells
   })
 }
 
 // The largest budget that's too small for the exact test within these sites, if they need one.
-fn budget_just_short(sites: [List<List<Int>>]) -> Size {
+fn budget_just_short(sites: [Grid]) -> Size {
   var short = 0, enough = 200_000
   while enough - short > 1 {
     middle = (short + enough) / 2
@@ -84,7 +78,7 @@ test "no renaming changes a finding in larger strata either" {
   var rng = random.new(2)
   for _ in 0..50 {
     var sites = List.filled_by(3 + rng.below(6), _ => {
-      List.filled_by(height, _ => List.filled_by(width, _ => 5 + rng.below(20)))
+      List.filled_by(height, _ => List<Size>.filled_by(width, _ => 5 + rng.below(20)))
     })
 
     report = by_site(sites)

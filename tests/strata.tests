@@ -1,8 +1,9 @@
 import crosstab { Effect, OddsRatio, Options, Warning }
 import ./samples { by_site, lettered }
+import ./studies { Grid, berkeley, hidden_gap, kidney_stones }
 
 test "kidney stones: the treatment that looks worse is better for each size of stone" {
-  report = by_site([[[81, 6], [234, 36]], [[192, 71], [55, 25]]])
+  report = by_site(kidney_stones)
   expect report.counts.cells == [[273, 77], [289, 61]]
   expect report.warnings
     == [:reversed(Effect { row: 0, other_row: 1, column: 0, is_more_often: false })]
@@ -19,7 +20,7 @@ fn ends_of(ratio: OddsRatio?) -> Text {
 
 // The references were worked out with mpmath.
 test "every interval follows the significance" {
-  report = by_site([[[81, 6], [234, 36]], [[192, 71], [55, 25]]], Options { significance: 0.01 })
+  report = by_site(kidney_stones, Options { significance: 0.01 })
   expect ends_of(report.odds_ratio) == "0.4575 to 1.2242"
   expect report.strata.map(layer => ends_of(layer.odds_ratio))
     == ["0.6360 to 6.7820", "0.6001 to 2.5176"]
@@ -27,17 +28,8 @@ test "every interval follows the significance" {
 }
 
 test "Berkeley: two departments agree with the whole table, but on balance it's reversed" {
-  departments: List<List<List<Int>>> = [
-    [[512, 313], [89, 19]],
-    [[353, 207], [17, 8]],
-    [[120, 205], [202, 391]],
-    [[138, 279], [131, 244]],
-    [[53, 138], [94, 299]],
-    [[22, 351], [24, 317]],
-  ]
-
   // Swapping the rows takes the overall odds ratio from above 1 to below it.
-  report = by_site(each(departments, departments.map(rows => rows.reversed())))
+  report = by_site(each(berkeley, berkeley.map(rows => rows.reversed())))
   expect report.warnings == [:reversed_on_balance, :strata_disagree, :explained_by_strata]
   expect report.verdict == :associated and report.pooled?.verdict == :no_evidence
 }
@@ -49,7 +41,7 @@ test "an effect that the strata explain away isn't reversed, but has no pooled e
 }
 
 test "a pooled odds ratio that only rounding takes off 1 isn't a reversal" {
-  sites: List<List<List<Int>>> = [[[4, 4], [3, 5]], [[3, 4], [6, 5]]]
+  sites: List<Grid> = [[[4, 4], [3, 5]], [[3, 4], [6, 5]]]
   report = by_site(each(sites, sites.map(rows => rows.reversed())))
   estimate = report.pooled?.odds_ratio?.estimate else panic("the table is two by two")
   expect estimate != 1.0 and estimate.is_near(1.0, 1e-15) and report.warnings.is_empty()
@@ -82,7 +74,7 @@ test "a pooled test that exceeds its budget leaves its own warning" {
 }
 
 test "a warning of reversal doesn't crowd out the warnings of rough p-values" {
-  sites: List<List<List<Int>>> = [[[1, 0], [3, 1]], [[1, 3], [0, 1]], [[1, 2], [1, 1]]]
+  sites: List<Grid> = [[[1, 0], [3, 1]], [[1, 3], [0, 1]], [[1, 2], [1, 1]]]
   no_budget = Options { exact_budget: 0 }
   expect by_site(sites[..2], no_budget).warnings
     is [:over_budget, :reversed(_), :pooled_over_budget]
@@ -91,7 +83,7 @@ test "a warning of reversal doesn't crowd out the warnings of rough p-values" {
 }
 
 test "the pooled test and its verdict follow the options" {
-  sites: List<List<List<Int>>> = [[[7, 3], [3, 7]], [[3, 1], [1, 3]]]
+  sites: List<Grid> = [[[7, 3], [3, 7]], [[3, 1], [1, 3]]]
   expect by_site(sites).pooled?.test.method == :chi_square
   expect by_site(sites, Options { min_expected: 8 }).pooled?.test.method == :exact
   expect by_site(sites).pooled?.verdict == :associated
@@ -117,7 +109,7 @@ test "two strata that each expect 0.08 of a record in some cell get the exact te
 }
 
 test "no cell is responsible within strata whose excesses cancel" {
-  tenth: List<List<Int>> = [[1, 0], [8, 1]]
+  tenth: Grid = [[1, 0], [8, 1]]
   expect by_site([tenth, tenth, tenth, [[0, 1], [3, 6]]]).pooled?.most_responsible.size == 0
 }
 
@@ -126,7 +118,7 @@ fn reversal_in_w(row: Char, other_row: Char?, is_more_often: Bool) -> Warning<Ch
 }
 
 test "reversals come row by row, and each row's comparison with the rest is its last" {
-  report = lettered([[[18, 2], [60, 40], [35, 15]], [[40, 60], [2, 18], [15, 35]]])
+  report = lettered(hidden_gap)
   expect report.warnings == [
     reversal_in_w('a', 'b', is_more_often: false),
     reversal_in_w('a', 'c', is_more_often: false),

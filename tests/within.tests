@@ -3,6 +3,7 @@
 import crosstab { Options, Pooled, Report, Test }
 import ../core/helpers { agree }
 import ./samples { by_site }
+import ./studies { Grid, hidden_gap, three_by_three }
 
 fn pooled_of(report: Report<Int, Int, Int>) -> Pooled<Int, Int> {
   report.pooled else panic("some stratum is informative")
@@ -22,7 +23,7 @@ fn cells(report: Report<Int, Int, Int>) -> List<Text> {
 }
 
 test "three groups whose whole gap comes from the site" {
-  sites: List<List<List<Int>>> = [[[80, 20], [8, 2], [40, 10]], [[2, 8], [20, 80], [10, 40]]]
+  sites: List<Grid> = [[[80, 20], [8, 2], [40, 10]], [[2, 8], [20, 80], [10, 40]]]
   report = by_site(sites)
   expect report.verdict == :associated and pooled_of(report).verdict == :no_evidence
   expect summary(report, 9) == "exact 0.000000, df 2, p 1.000000000"
@@ -32,7 +33,7 @@ test "three groups whose whole gap comes from the site" {
 }
 
 test "three groups whose gap the whole table hides" {
-  report = by_site([[[18, 2], [60, 40], [35, 15]], [[40, 60], [2, 18], [15, 35]]])
+  report = by_site(hidden_gap)
   expect report.verdict == :no_evidence
   expect summary(report, 8) == "chi_square 13.531395, df 2, p 0.00115264"
   expect cells(report) == ["0, 0: 58 46.8235 3.0777 2.6678", "1, 1: 58 46.8235 3.0777 2.6678"]
@@ -41,18 +42,13 @@ test "three groups whose gap the whole table hides" {
 }
 
 test "three groups and three choices that are associated either way" {
-  report =
-    by_site([[[20, 10, 10], [10, 20, 10], [10, 10, 20]], [[15, 5, 10], [10, 10, 10], [5, 10, 25]]])
+  report = by_site(three_by_three)
   expect summary(report, 10) == "chi_square 27.256942, df 4, p 0.0000176372"
   expect report.warnings.is_empty()
 }
 
 test "small strata get the exact test or a warning, and a lone record changes neither" {
-  sites: List<List<List<Int>>> = [
-    [[3, 0], [1, 2], [0, 3]],
-    [[2, 0], [1, 1], [0, 2]],
-    [[0, 1], [0, 0], [0, 0]],
-  ]
+  sites: List<Grid> = [[[3, 0], [1, 2], [0, 3]], [[2, 0], [1, 1], [0, 2]], [[0, 1], [0, 0], [0, 0]]]
   exact = by_site(sites[..each(2, 3)])
   expect summary(exact, 4) == "exact 8.837209, df 2, p 0.0143"
   expect agree(pooled_of(exact).test.p_value, 1.0 / 70.0)
@@ -77,7 +73,7 @@ test "one rare group makes the test exact" {
 }
 
 test "a verdict that no stratum can confirm has a warning, and an untestable table has none" {
-  sites: List<List<List<Int>>> = [[[30, 10], [0, 0]], [[0, 0], [10, 30]]]
+  sites: List<Grid> = [[[30, 10], [0, 0]], [[0, 0], [10, 30]]]
   (both, first) = (by_site(sites), by_site(sites[..1]))
   expect both.verdict == :associated and both.pooled is none
   expect both.warnings == [:untested_within_strata]
@@ -93,7 +89,7 @@ test "a table of 400 cells is tested within strata, and a larger one isn't" {
 }
 
 test "a single stratum can be tested exactly whenever the whole table can" {
-  site: List<List<Int>> = [[1, 3, 10, 6], [2, 3, 10, 7], [1, 6, 14, 12], [0, 1, 9, 11]]
+  site: Grid = [[1, 3, 10, 6], [2, 3, 10, 7], [1, 6, 14, 12], [0, 1, 9, 11]]
   report = by_site([site])
   expect report.pooled?.test.method == :exact
     and report.pooled?.test.p_value == report.test?.p_value
