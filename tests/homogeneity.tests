@@ -6,7 +6,7 @@ import ./samples { by_site }
 import ./studies { Grid, berkeley, three_by_three }
 
 // The test's method, statistic and degrees of freedom.
-fn summary(report: Report<Int, Int, Int>) -> Text {
+fn homogeneity_text(report: Report<Int, Int, Int>) -> Text {
   test = report.pooled?.homogeneity else return "none"
   "{test.method} {test.statistic.to_fixed(6)}, df {test.degrees_of_freedom}"
 }
@@ -21,7 +21,8 @@ const unequal: List<Grid> = [[[60, 20], [20, 60]], [[50, 30], [30, 50]]]
 
 test "opposite effects that pool to 1" {
   report = by_site(opposite)
-  expect summary(report) == "chi_square 144.000000, df 1" and has_p_value(report, 3.55296e-33)
+  expect homogeneity_text(report) == "chi_square 144.000000, df 1"
+    and has_p_value(report, 3.55296e-33)
   expect report.warnings == [:strata_disagree]
   expect "{report}".ends_with("""
 
@@ -33,13 +34,14 @@ test "opposite effects that pool to 1" {
 
 test "Berkeley's six departments differ" {
   report = by_site(berkeley)
-  expect summary(report) == "chi_square 18.825501, df 5" and has_p_value(report, 0.00207140)
+  expect homogeneity_text(report) == "chi_square 18.825501, df 5"
+    and has_p_value(report, 0.00207140)
   expect report.warnings == [:reversed_on_balance, :strata_disagree, :explained_by_strata]
 }
 
 test "without the first department, there's no evidence that they differ" {
   report = by_site(berkeley[1..])
-  expect summary(report) == "chi_square 2.558207, df 4" and has_p_value(report, 0.634244)
+  expect homogeneity_text(report) == "chi_square 2.558207, df 4" and has_p_value(report, 0.634244)
   expect report.warnings == [:explained_by_strata]
   expect "{report}".contains(
     "\n  no evidence that the strata differ (chi-square = 2.56, df = 4, p = 0.634)\n"
@@ -48,7 +50,8 @@ test "without the first department, there's no evidence that they differ" {
 
 test "strata can differ while both verdicts are associated" {
   report = by_site([[[90, 10], [30, 70]], [[20, 40], [100, 120]]])
-  expect summary(report) == "chi_square 56.110810, df 1" and has_p_value(report, 6.84995e-14)
+  expect homogeneity_text(report) == "chi_square 56.110810, df 1"
+    and has_p_value(report, 6.84995e-14)
   expect report.verdict == :associated and report.pooled?.verdict == :associated
   expect report.warnings == [:strata_disagree]
 }
@@ -56,14 +59,14 @@ test "strata can differ while both verdicts are associated" {
 test "effects that point the same way can differ, and an uninformative stratum changes nothing" {
   extra: List<Grid> = each([], [[[25, 15], [0, 0]]], [[[2, 0], [1, 0]]])
   report = by_site(unequal + extra)
-  expect summary(report) == "chi_square 5.784771, df 1" and has_p_value(report, 0.0161656)
+  expect homogeneity_text(report) == "chi_square 5.784771, df 1" and has_p_value(report, 0.0161656)
   expect report.warnings == [:strata_disagree]
   expect by_site(unequal + extra, Options { significance: 0.01 }).warnings.is_empty()
 }
 
 test "strata whose odds ratios are both 4" {
   report = by_site([[[40, 20], [20, 40]], [[80, 20], [30, 30]]])
-  expect summary(report) == "chi_square 0.000000, df 1" and has_p_value(report, 1.0)
+  expect homogeneity_text(report) == "chi_square 0.000000, df 1" and has_p_value(report, 1.0)
   expect report.warnings.is_empty()
   expect "{report}".contains(
     "\n  no evidence that the strata differ (chi-square = 0.00, df = 1, p = 1.00)\n"
@@ -81,8 +84,10 @@ test "there's no test of one informative stratum, or of a larger table" {
 test "a small fitted count in any stratum makes the test rough, and leaves its numbers" {
   sites: List<Grid> = [[[3, 0], [0, 3]], [[0, 3], [3, 0]], [[50, 50], [50, 50]]]
   report = by_site(sites)
-  expect summary(report) == "rough_chi_square 12.000000, df 2" and has_p_value(report, 0.00247875)
-  expect summary(by_site(sites, Options { min_expected: 1 })) == "chi_square 12.000000, df 2"
+  expect homogeneity_text(report) == "rough_chi_square 12.000000, df 2"
+    and has_p_value(report, 0.00247875)
+  expect homogeneity_text(by_site(sites, Options { min_expected: 1 }))
+    == "chi_square 12.000000, df 2"
   expect report.warnings == [:strata_may_disagree]
   expect "{report}".contains(
     "\n  too rough to tell whether the strata differ (rough chi-square = 12.00, df = 2, p = 0.00248)\n"
@@ -106,7 +111,7 @@ test "the warning follows those of reversals and budgets, and crowds none out" {
 test "strata whose odds ratios are all 0, or all infinite, don't disagree" {
   sites: List<Grid> = [[[30, 0], [10, 20]], [[15, 15], [0, 30]]]
   report = by_site(each(sites, sites.map(rows => rows.reversed())))
-  expect summary(report) == "rough_chi_square 0.000000, df 1" and has_p_value(report, 1.0)
+  expect homogeneity_text(report) == "rough_chi_square 0.000000, df 1" and has_p_value(report, 1.0)
   expect report.warnings.is_empty()
 }
 
@@ -115,7 +120,8 @@ const other_way: Grid = [[0, 1], [1, 0]]
 
 test "ten matched pairs, five each way, are too rough to tell apart" {
   report = by_site(List.filled(5, one_way) + List.filled(5, other_way))
-  expect summary(report) == "rough_chi_square 20.000000, df 9" and has_p_value(report, 0.0179124)
+  expect homogeneity_text(report) == "rough_chi_square 20.000000, df 9"
+    and has_p_value(report, 0.0179124)
   expect report.warnings == [:strata_may_disagree]
   expect "{report}".contains(
     "\n  too rough to tell whether the strata differ (rough chi-square = 20.00, df = 9, p = 0.0179)\n"
@@ -129,7 +135,7 @@ test "thousands of strata that vary as chance would are too many, though no fitt
   }
 
   report = by_site(sites)
-  expect summary(report) == "rough_chi_square 3169.600000, df 3000"
+  expect homogeneity_text(report) == "rough_chi_square 3169.600000, df 3000"
   expect has_p_value(report, 0.0154584)
   expect report.warnings == [:strata_may_disagree]
 }
@@ -138,9 +144,9 @@ test "the test turns rough just past the limit, which only informative strata co
   even: Grid = [[5, 5], [5, 5]]
   one_row: Grid = [[1, 1], [0, 0]]
   under = by_site(List.filled(23, even) + List.filled(each(0, 100), one_row))
-  expect summary(under) == "chi_square 0.000000, df 22" and under.warnings.is_empty()
+  expect homogeneity_text(under) == "chi_square 0.000000, df 22" and under.warnings.is_empty()
   over = by_site(List.filled(24, even), Options { min_expected: each(0, 5) })
-  expect summary(over) == "rough_chi_square 0.000000, df 23" and over.warnings.is_empty()
+  expect homogeneity_text(over) == "rough_chi_square 0.000000, df 23" and over.warnings.is_empty()
   expect "{over}".contains(
     "\n  no evidence that the strata differ (rough chi-square = 0.00, df = 23, p = 1.00)\n"
   )
@@ -148,12 +154,12 @@ test "the test turns rough just past the limit, which only informative strata co
 
 test "strata that are just at the limit aren't too many" {
   two = by_site(List.filled(2, [[2, 2], [2, 2]]), Options { min_expected: 2 })
-  expect summary(two) == "chi_square 0.000000, df 1" and two.warnings.is_empty()
+  expect homogeneity_text(two) == "chi_square 0.000000, df 1" and two.warnings.is_empty()
 
   // Here 2/40 + 24/20 is √25 / 4, though in floats the sum comes out a little larger.
   sites =
     List.filled_by(26, at => List.filled(2, List<Size>.filled(2, if at < 2 { 10 } else { 5 })))
-  expect summary(by_site(sites)) == "chi_square 0.000000, df 25"
+  expect homogeneity_text(by_site(sites)) == "chi_square 0.000000, df 25"
 }
 
 test "one tiny stratum makes the warning a doubtful one" {

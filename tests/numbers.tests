@@ -1,19 +1,16 @@
 // Looks at the numbers themselves, since a printed report leaves many of them out.
 
 import crosstab { OddsRatio, Options, Report, Significance, Test }
-import ./samples { by_site }
+import ./samples { Count, by_site, corners_of }
 import ./studies { Grid }
-
-type Count = Int where 0 <= it <= 7
 
 test "no number in a report is NaN or out of its range" (
   sites: [[[Count; 3]; 3]; 3],
   significance: Significance,
 ) {
   (height, width) = each((1, 1), (1, 3), (2, 1), (2, 2), (3, 3))
-  counts =
-    sites.map(site => List.filled_by(height, r => List<Size>.filled_by(width, c => site[r][c])))
-  expect is_in_range(by_site(counts, Options { significance, exact_budget: each(0, 100_000) }))
+  options = Options { significance, exact_budget: each(0, 100_000) }
+  expect is_in_range(by_site(corners_of(sites, height, width), options))
 }
 
 test "lopsided tables and extreme significance levels give no NaN either" {

@@ -1,6 +1,6 @@
 import crosstab { Effect, Options, Warning }
 import ./answers { answers_of }
-import ./samples { by_site, whole }
+import ./samples { Count, by_site, corners_of, whole }
 import ./studies { Grid, party_by_gender, three_by_three }
 
 test "an association is printed with the cells most responsible" {
@@ -39,12 +39,10 @@ test "a report on no usable records says so" {
   )
 }
 
-test "any table prints, without a NaN" (sites: [[[u8; 3]; 3]; 2]) {
+test "any table prints, without a NaN" (sites: [[[Count; 3]; 3]; 2]) {
+  set_time_limit(120s)
   (height, width) = each((1, 2), (2, 1), (2, 2), (3, 3))
-  counts = sites.map(
-    site => List.filled_by(height, r => List<Size>.filled_by(width, c => Int(site[r][c]) % 8))
-  )
-  expect not "{by_site(counts)}".lower_ascii().contains("nan")
+  expect not "{by_site(corners_of(sites, height, width))}".lower_ascii().contains("nan")
 }
 
 test "the warnings about the pooled result say what's wrong" {

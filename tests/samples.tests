@@ -1,4 +1,4 @@
-// Reports on tables of counts, for the tests in this folder.
+// Makes tables of counts and reports on them, for the tests in this folder.
 
 import crosstab { Options, Report }
 import ./answers { answers_of, report_of }
@@ -20,4 +20,11 @@ pub fn lettered(sites: [Grid]) -> Report<Char, Char, Int> {
     one => Char("wxy"[one.choice]),
     one => one.site,
   )
+}
+
+pub type Count = Int where 0 <= it <= 7
+
+// Makes tables from the top left corners of generated counts.
+pub fn corners_of(sites: [[[Count; 3]; 3]], height: Size, width: Size) -> List<Grid> {
+  sites.map(site => List.filled_by(height, r => List<Size>.filled_by(width, c => site[r][c])))
 }

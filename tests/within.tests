@@ -10,7 +10,7 @@ fn pooled_of(report: Report<Int, Int, Int>) -> Pooled<Int, Int> {
 }
 
 // The pooled test's method, statistic and degrees of freedom, and its p-value to `places` places.
-fn summary(report: Report<Int, Int, Int>, places: u8) -> Text {
+fn pooled_text(report: Report<Int, Int, Int>, places: u8) -> Text {
   test = pooled_of(report).test
   "{test.method} {test.statistic.to_fixed(6)}, df {test.degrees_of_freedom}, p {test.p_value.to_fixed(places)}"
 }
@@ -26,7 +26,7 @@ test "three groups whose whole gap comes from the site" {
   sites: List<Grid> = [[[80, 20], [8, 2], [40, 10]], [[2, 8], [20, 80], [10, 40]]]
   report = by_site(sites)
   expect report.verdict == :associated and pooled_of(report).verdict == :no_evidence
-  expect summary(report, 9) == "exact 0.000000, df 2, p 1.000000000"
+  expect pooled_text(report, 9) == "exact 0.000000, df 2, p 1.000000000"
   expect pooled_of(report).odds_ratio is none and cells(report).is_empty()
   expect report.warnings == [:explained_by_strata]
   expect by_site(sites, Options { min_expected: 4 }).pooled?.test.method == :chi_square
@@ -35,7 +35,7 @@ test "three groups whose whole gap comes from the site" {
 test "three groups whose gap the whole table hides" {
   report = by_site(hidden_gap)
   expect report.verdict == :no_evidence
-  expect summary(report, 8) == "chi_square 13.531395, df 2, p 0.00115264"
+  expect pooled_text(report, 8) == "chi_square 13.531395, df 2, p 0.00115264"
   expect cells(report) == ["0, 0: 58 46.8235 3.0777 2.6678", "1, 1: 58 46.8235 3.0777 2.6678"]
   expect report.warnings
     is [:reversed(_), :reversed(_), :reversed(_), :reversed(_), :reversed(_), :hidden_by_strata]
@@ -43,31 +43,31 @@ test "three groups whose gap the whole table hides" {
 
 test "three groups and three choices that are associated either way" {
   report = by_site(three_by_three)
-  expect summary(report, 10) == "chi_square 27.256942, df 4, p 0.0000176372"
+  expect pooled_text(report, 10) == "chi_square 27.256942, df 4, p 0.0000176372"
   expect report.warnings.is_empty()
 }
 
 test "small strata get the exact test or a warning, and a lone record changes neither" {
   sites: List<Grid> = [[[3, 0], [1, 2], [0, 3]], [[2, 0], [1, 1], [0, 2]], [[0, 1], [0, 0], [0, 0]]]
   exact = by_site(sites[..each(2, 3)])
-  expect summary(exact, 4) == "exact 8.837209, df 2, p 0.0143"
+  expect pooled_text(exact, 4) == "exact 8.837209, df 2, p 0.0143"
   expect agree(pooled_of(exact).test.p_value, 1.0 / 70.0)
     and pooled_of(exact).verdict == :associated
   rough = by_site(sites[..2], Options { exact_budget: 0 })
-  expect summary(rough, 7) == "rough_chi_square 8.837209, df 2, p 0.0120510"
+  expect pooled_text(rough, 7) == "rough_chi_square 8.837209, df 2, p 0.0120510"
   expect rough.warnings == [:over_budget, :pooled_over_budget]
 }
 
 test "groups that never share a site have no degree of freedom between them" {
   report = by_site([[[30, 10], [10, 30], [0, 0], [0, 0]], [[0, 0], [0, 0], [20, 20], [10, 30]]])
   expect report.test?.degrees_of_freedom == 3 and report.warnings.is_empty()
-  expect summary(report, 11) == "chi_square 25.016667, df 2, p 0.00000369573"
+  expect pooled_text(report, 11) == "chi_square 25.016667, df 2, p 0.00000369573"
 }
 
 test "one rare group makes the test exact" {
   report = by_site([[[30, 20], [20, 30], [0, 0]], [[1, 18], [0, 0], [1, 0]]])
   expect report.verdict == :no_evidence
-  expect summary(report, 8) == "exact 12.960000, df 2, p 0.00940542"
+  expect pooled_text(report, 8) == "exact 12.960000, df 2, p 0.00940542"
   expect cells(report) == ["2, 0: 1 0.1000 3.0000 8.1000"]
   expect report.warnings == [:hidden_by_strata]
 }
@@ -82,7 +82,7 @@ test "a verdict that no stratum can confirm has a warning, and an untestable tab
 
 test "a table of 400 cells is tested within strata, and a larger one isn't" {
   largest = by_site(List.filled(2, List.filled(20, List.filled(20, 5))))
-  expect summary(largest, 9) == "chi_square 0.000000, df 361, p 1.000000000"
+  expect pooled_text(largest, 9) == "chi_square 0.000000, df 361, p 1.000000000"
   expect largest.warnings.is_empty()
   too_large = by_site(List.filled(2, List.filled(21, List.filled(20, 5))))
   expect too_large.pooled is none and too_large.warnings == [:untested_within_strata]
@@ -103,7 +103,7 @@ test "a single stratum can be tested exactly whenever the whole table can" {
 test "a single stratum doesn't explain its own effect" {
   report = by_site([[[10, 5], [5, 11]]])
   expect report.warnings.is_empty()
-  expect summary(report, 7) == "chi_square 3.888455, df 1, p 0.0486191"
+  expect pooled_text(report, 7) == "chi_square 3.888455, df 1, p 0.0486191"
   expect report.verdict == :associated and pooled_of(report).verdict == :associated
   expect "{report}".contains("\n  pooled across strata: 4.40 (0.975 to 19.9)\n")
 }
@@ -114,7 +114,7 @@ test "the only informative stratum of two gets a pooled test of its own" {
     and test.method == :chi_square
     and agree(test.statistic, 4.5)
     and test.p_value.to_fixed(7) == "0.0338949"
-  expect summary(report, 7) == "chi_square 3.763021, df 1, p 0.0523978"
+  expect pooled_text(report, 7) == "chi_square 3.763021, df 1, p 0.0523978"
   expect pooled_of(report).homogeneity is none and report.warnings == [:explained_by_strata]
 }
 
