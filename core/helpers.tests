@@ -1,3 +1,5 @@
+// Makes and compares tables, for the tests of the modules in this folder.
+
 import random
 import ./counts { Counts }
 import ../tests/studies { Grid }

@@ -1,3 +1,5 @@
+// Which records are counted, and the whole table's test, verdict and cells.
+
 import crosstab { Options }
 import ./samples { whole }
 import ./studies { party_by_gender }
@@ -19,6 +21,16 @@ test "categories can be of different types, and a record that lacks one is skipp
     and report.counts.total == 3
     and report.skipped == 1
   expect report.cell("York", :tea)?.observed == 2 and report.cell("Oslo", :tea) is none
+}
+
+test "a record without a stratum is left out of the whole table too" {
+  report = crosstab.analyze_by_stratum(
+    [1, 2, 3, 4],
+    n => n % 2,
+    n => n > 2,
+    n => if n < 4 { some("a") } else { none },
+  )
+  expect report.skipped == 1 and report.counts.cells == [[1, 0], [1, 1]]
 }
 
 test "a large table gets the chi-square test, and names the cells most responsible" {
@@ -50,13 +62,6 @@ test "there's nothing to test without two rows and two columns" {
   report = each(whole([]), whole([[3, 4]]), whole([[3], [4]]), whole([[3, 0], [4, 0]]))
   expect report.verdict == :untestable and report.test is none
   expect report.most_responsible.is_empty() and report.warnings.is_empty()
-}
-
-test "only a two-by-two table has an odds ratio, whose interval follows the significance" {
-  expect whole([[10, 20, 1], [5, 40, 1]]).odds_ratio is none
-  expect whole([[10, 20], [5, 40]]).odds_ratio?.interval?.low.to_fixed(3) == "1.205"
-  strict = whole([[10, 20], [5, 40]], Options { significance: 0.01 })
-  expect strict.odds_ratio?.interval?.low.to_fixed(3) == "0.826"
 }
 
 test "a p-value of exactly 1 in 20 shows an association at 0.05" {

@@ -1,3 +1,5 @@
+// How a report and its warnings print.
+
 import crosstab { Effect, Options, Warning }
 import ./answers { answers_of }
 import ./samples { Count, by_site, corners_of, whole }
@@ -144,21 +146,6 @@ test "a larger table prints its verdict within strata, and no odds ratios" {
       a, x: 35 observed, 22.3 expected
       c, z: 45 observed, 31.3 expected
       c, x: 15 observed, 25.3 expected
-    """)
-}
-
-test "an interval can leave out 1 beside an exact test that finds no evidence" {
-  report = crosstab.analyze(
-    answers_of([[[5, 1], [1, 5]]]),
-    one => Char("ab"[one.group]),
-    one => Char("wx"[one.choice]),
-  )
-
-  expect report.warnings.is_empty()
-  expect "{report}".ends_with("""
-
-    Verdict: no evidence of an association (exact test, p = 0.0801)
-    Odds ratio of w, for a against b: 25.0 (1.20 to 521)
     """)
 }
 

@@ -1,4 +1,5 @@
-// The test within strata, for tables that are larger than two by two.
+// The test of association within strata, for tables of any size. That includes its cells, its
+// budget, and the warnings when it doesn't confirm the whole table's verdict.
 
 import crosstab { Options, Pooled, Report, Test }
 import ../core/helpers { agree }
@@ -20,6 +21,14 @@ fn cells(report: Report<Int, Int, Int>) -> List<Text> {
     amounts = [cell.expected, cell.residual, cell.contribution].map(amount => amount.to_fixed(4))
     "{cell.row}, {cell.column}: {cell.observed} {amounts.join(" ")}"
   })
+}
+
+test "the pooled test and its verdict follow the options" {
+  sites: List<Grid> = [[[7, 3], [3, 7]], [[3, 1], [1, 3]]]
+  expect by_site(sites).pooled?.test.method == :chi_square
+  expect by_site(sites, Options { min_expected: 8 }).pooled?.test.method == :exact
+  expect by_site(sites).pooled?.verdict == :associated
+  expect by_site(sites, Options { significance: 0.01 }).pooled?.verdict == :no_evidence
 }
 
 test "three groups whose whole gap comes from the site" {
@@ -58,6 +67,21 @@ test "small strata get the exact test or a warning, and a lone record changes ne
   expect rough.warnings == [:over_budget, :pooled_over_budget]
 }
 
+test "a pooled test that exceeds its budget leaves its own warning" {
+  report =
+    by_site([[[2, 1], [1, 2]], [[20, 0], [0, 0]], [[0, 0], [0, 20]]], Options { exact_budget: 1 })
+  expect report.test?.method == :chi_square
+    and report.warnings == [:pooled_over_budget, :explained_by_strata]
+}
+
+// The reference was worked out with exact fractions. Chi-square would give 0.013.
+test "two strata that each expect 0.08 of a record in some cell get the exact test" {
+  report = by_site([[[1, 4], [4, 291]], [[5, 0], [290, 5]]])
+  expect report.pooled?.test.method == :exact
+  expect report.pooled?.test.p_value.to_fixed(6) == "0.149434"
+  expect report.pooled?.verdict == :no_evidence
+}
+
 test "groups that never share a site have no degree of freedom between them" {
   report = by_site([[[30, 10], [10, 30], [0, 0], [0, 0]], [[0, 0], [0, 0], [20, 20], [10, 30]]])
   expect report.test?.degrees_of_freedom == 3 and report.warnings.is_empty()
@@ -70,6 +94,11 @@ test "one rare group makes the test exact" {
   expect pooled_text(report, 8) == "exact 12.960000, df 2, p 0.00940542"
   expect cells(report) == ["2, 0: 1 0.1000 3.0000 8.1000"]
   expect report.warnings == [:hidden_by_strata]
+}
+
+test "nothing is pooled when each stratum has only one row" {
+  report = by_site([[[30, 10], [0, 0]], [[0, 0], [10, 30]]])
+  expect report.verdict == :associated and report.pooled is none and report.strata.size == 2
 }
 
 test "a verdict that no stratum can confirm has a warning, and an untestable table has none" {
@@ -123,4 +152,9 @@ test "opposite effects in a larger table cancel, with no warning" {
   nothing = Test { method: :chi_square, p_value: 1.0, statistic: 0.0, degrees_of_freedom: 2 }
   expect report.test == nothing and pooled_of(report).test == nothing
   expect pooled_of(report).homogeneity is none and report.warnings.is_empty()
+}
+
+test "no cell is responsible within strata whose excesses cancel" {
+  tenth: Grid = [[1, 0], [8, 1]]
+  expect by_site([tenth, tenth, tenth, [[0, 1], [3, 6]]]).pooled?.most_responsible.size == 0
 }
