@@ -15,31 +15,32 @@ pub fn expect_enough(tables: [Counts], height: Size, width: Size, min_expected: 
   claim result == all_blocks_expect_enough(tables, height, width, min_expected)
 
   // Most tiny strata lack a given row or column, and leaving them out once saves most of the work.
-  all_margins = tables.map(counts => Margins.of(counts))
   for lower in 0..height {
     invariant all_blocks_expect_enough(tables, lower, width, min_expected)
 
-    with_lower = all_margins.filter(margins => margins.rows[lower] > 0)
+    with_lower = tables.filter_map(counts => Band.of(counts, lower))
     for upper in 0..lower {
       invariant every done in 0..upper {
         blocks_in_rows_expect_enough(tables, done, lower, width, min_expected)
       }
 
-      with_rows = with_lower.filter(margins => margins.rows[upper] > 0)
+      with_rows = with_lower.filter_map(band => band.with_row(upper))
       for right in 0..width {
         invariant blocks_in_rows_expect_enough(tables, upper, lower, right, min_expected)
 
-        kept = with_rows.filter(margins => margins.columns[right] > 0)
+        kept = with_rows.filter(band => band.has_column(right))
         for left in 0..right {
           invariant every done in 0..left {
             is_enough(smallest_in_each(tables, upper, lower, done, right), min_expected)
           }
 
           proof filters_lose_nothing(tables, upper, lower, left, right)
-          if kept.all(margins => margins.columns[left] == 0) { continue }
-          if not block_expects_enough(kept, upper, lower, left, right, min_expected) {
-            return false
-          }
+          spec smallest = smallest_in_each(tables, upper, lower, left, right)
+          prove smallest_in_kept(kept, left, right) == smallest
+          prove smallest.is_empty() == kept.all(band => not band.has_column(left))
+          prove identical(smallest_in_kept(kept, left, right), smallest)
+          if kept.all(band => not band.has_column(left)) { continue }
+          if not block_expects_enough(kept, left, right, min_expected) { return false }
         }
       }
     }
@@ -48,38 +49,40 @@ pub fn expect_enough(tables: [Counts], height: Size, width: Size, min_expected: 
   true
 }
 
-// Each table that's kept has the block's rows and its right column, and some have its left one.
-fn block_expects_enough(
-  kept: [Margins],
-  upper: Size,
-  lower: Size,
-  left: Size,
-  right: Size,
-  min_expected: Size,
-) -> Bool {
-  claim result
-    == sum_of(smallest_in_kept(kept, upper, lower, left, right)).is_at_least(min_expected)
+// Each band that's kept has the block's rows and its right column, and some have its left one.
+fn block_expects_enough(kept: [Band], left: Size, right: Size, min_expected: Size) -> Bool {
+  claim result == sum_of(smallest_in_kept(kept, left, right)).is_at_least(min_expected)
 
-  add_up_to_at_least(
-    kept,
-    margins => margins.smallest_expected(upper, lower, left, right),
-    min_expected,
-  )
+  add_up_to_at_least(kept, band => band.smallest_expected(left, right), min_expected)
 }
 
-// A table without its cells, which is cheap to keep in many lists.
-data Margins { rows: [Size], columns: [Size], total: Size }
+// One or two rows of a table. It has no cells, so it's cheap to keep in many lists.
+data Band { row_totals: [Size], column_totals: [Size], total: Size, smallest_row_total: Size }
 
-fn Margins.of(counts: Counts) -> Margins {
-  Margins { rows: counts.row_totals, columns: counts.column_totals, total: counts.total }
+// This is none if the table lacks the row.
+fn Band.of(counts: Counts, row: Size) -> Band? {
+  if counts.row_totals[row] == 0 { return none }
+  Band {
+    row_totals: counts.row_totals,
+    column_totals: counts.column_totals,
+    total: counts.total,
+    smallest_row_total: counts.row_totals[row],
+  }
 }
 
-// A block's smallest expected count, in a table that has both its rows. This is none if the table
-// lacks one of the columns.
-fn Margins.smallest_expected(self, upper: Size, lower: Size, left: Size, right: Size) -> Fraction? {
-  smaller_column = min(@columns[left], @columns[right])
+// This is none if the table lacks the added row.
+fn Band.with_row(self, row: Size) -> Band? {
+  if @row_totals[row] == 0 { return none }
+  Band { ..self, smallest_row_total: min(@smallest_row_total, @row_totals[row]) }
+}
+
+fn Band.has_column(self, column: Size) -> Bool { @column_totals[column] > 0 }
+
+// The smallest expected count in two of the band's columns. This is none if the table lacks one.
+fn Band.smallest_expected(self, left: Size, right: Size) -> Fraction? {
+  smaller_column = min(@column_totals[left], @column_totals[right])
   if smaller_column == 0 { return none }
-  Fraction { top: i128(min(@rows[upper], @rows[lower])) * smaller_column, bottom: @total }
+  Fraction { top: i128(@smallest_row_total) * smaller_column, bottom: @total }
 }
 
 // The rule itself, which looks at all four cells of every table, with no shortcuts.
@@ -137,17 +140,11 @@ spec fn smallest_of_four_cells(
   Fraction { top: min(min(a * x, a * y), min(b * x, b * y)), bottom: counts.total }
 }
 
-spec fn smallest_in_kept(
-  kept: [Margins],
-  upper: Size,
-  lower: Size,
-  left: Size,
-  right: Size,
-) -> [Fraction] {
-  kept.filter_map(margins => margins.smallest_expected(upper, lower, left, right))
+spec fn smallest_in_kept(kept: [Band], left: Size, right: Size) -> [Fraction] {
+  kept.filter_map(band => band.smallest_expected(left, right))
 }
 
-// This ties `expect_enough` to the rule. The tables that its filters keep give just the fractions
+// This ties `expect_enough` to the rule. The bands that its filters keep give just the fractions
 // that the rule takes from all the tables, and it skips a block just if there are none.
 proof fn filters_lose_nothing(tables: [Counts], upper: Size, lower: Size, left: Size, right: Size) {
   require every counts in tables {
@@ -155,19 +152,16 @@ proof fn filters_lose_nothing(tables: [Counts], upper: Size, lower: Size, left: 
   }
 
   spec kept = tables
-    .map(counts => Margins.of(counts))
-    .filter(margins => margins.rows[lower] > 0)
-    .filter(margins => margins.rows[upper] > 0)
-    .filter(margins => margins.columns[right] > 0)
+    .filter_map(counts => Band.of(counts, lower))
+    .filter_map(band => band.with_row(upper))
+    .filter(band => band.has_column(right))
   spec smallest = smallest_in_each(tables, upper, lower, left, right)
-  claim smallest_in_kept(kept, upper, lower, left, right) == smallest
-  claim smallest.is_empty() == every margins in kept { margins.columns[left] == 0 }
+  claim smallest_in_kept(kept, left, right) == smallest
+  claim smallest.is_empty() == every band in kept { not band.has_column(left) }
 
   if tables.last() is some(last) {
     filters_lose_nothing(tables[..tables.size - 1], upper, lower, left, right)
-    if last.row_totals[upper] > 0 and last.row_totals[lower] > 0 {
-      prove Margins.of(last).smallest_expected(upper, lower, left, right)
-        == smallest_of_four_cells(last, upper, lower, left, right)
-    }
+    prove Band.of(last, lower)?.with_row(upper)?.smallest_expected(left, right)
+      == smallest_of_four_cells(last, upper, lower, left, right)
   }
 }
