@@ -16,6 +16,7 @@ pub fn expect_enough(tables: [Counts], height: Size, width: Size, min_expected: 
 
   // Most tiny strata lack a given row or column, and leaving them out once saves most of the work.
   for lower in 0..height {
+    // Each loop's invariant is the rule itself, for the blocks that it has passed.
     invariant all_blocks_expect_enough(tables, lower, width, min_expected)
 
     with_lower = tables.filter_map(counts => Band.of(counts, lower))
@@ -38,7 +39,6 @@ pub fn expect_enough(tables: [Counts], height: Size, width: Size, min_expected: 
           spec smallest = smallest_in_each(tables, upper, lower, left, right)
           prove smallest_in_kept(kept, left, right) == smallest
           prove smallest.is_empty() == kept.all(band => not band.has_column(left))
-          prove identical(smallest_in_kept(kept, left, right), smallest)
           if kept.all(band => not band.has_column(left)) { continue }
           if not block_expects_enough(kept, left, right, min_expected) { return false }
         }

@@ -40,7 +40,6 @@ pub proof fn order_is_ignored(tables: [Counts], reordered: [Counts]) {
   claim identical(informative_in_order(tables), informative_in_order(reordered))
 
   spec theirs = informative_in_order(reordered)
-  prove every counts in theirs { counts.row_totals.size > 0 }
   prove every at in 1..theirs.size {
     goes_before(theirs[at - 1], theirs[at]) or identical(theirs[at - 1], theirs[at])
   } by {
