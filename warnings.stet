@@ -30,7 +30,7 @@ fn warnings_without_strata<Row: Key, Column: Key>(whole_test: Test?) -> List<War
 
 fn is_rough(test: Test?) -> Bool { test?.method == :rough_chi_square }
 
-// Returns a warning for each effect that the strata reverse, or else any of a reversal on balance.
+// Warns of each effect that the strata reverse. If there are none, it looks for one on balance.
 fn reversal_warnings<Row: Key + Copy, Column: Key + Copy, Stratum: Key>(
   counted: Tabulation<Row, Column, Stratum>,
   across: Pooled<Row, Column>?,
